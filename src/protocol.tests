@@ -1,0 +1,39 @@
+test "a span's operation is the rest of its line" {
+  operation = Operation { service: "web", name: "GET /café" }
+  expect parse("SPAN t1 0A 1f 5 9 web  GET \t/café ")
+    == :span("t1", Span { id: 10, parent: 31, start: 5, end: 9, operation })
+}
+
+test "a root has no parent, and ids and times use their whole range" {
+  operation = Operation { service: "a", name: "b" }
+  root = Span { id: u64.max_value(), parent: none, start: 0, end: Int.max_value(), operation }
+  expect parse("SPAN t ffffffffffffffff - 0 9223372036854775807 a b") == :span("t", root)
+}
+
+expect parse("") fails :unknown_command
+expect parse("span t 1 - 0 9 a b") fails :unknown_command
+expect parse(each("SPAN", "SPAN t 1 - 0 9", "SPAN t 1 - 0 9 a")) fails :bad_arguments
+
+test "a bad id is refused" {
+  id = each("0", "g", "-1", "0x1", "10000000000000000")
+  expect parse("SPAN t {id} - 0 9 a b") fails :bad_id
+  expect parse("SPAN t 1 {id} 0 9 a b") fails :bad_id
+}
+
+test "a bad time is refused" {
+  times = each("9 8", "-1 5", "0 1.5", "0 9223372036854775808")
+  expect parse("SPAN t 1 - {times} a b") fails :bad_time
+}
+
+test "a bad name is refused" {
+  name = each("x".repeat(257), "\u{1b}[2J")
+  expect parse("SPAN {name} 1 - 0 9 a b") fails :bad_name
+  expect parse("SPAN t 1 - 0 9 {name} b") fails :bad_name
+  expect parse("SPAN t 1 - 0 9 a {name}") fails :bad_name
+}
+
+expect parse(concat(["SPAN t 1 - 0 9 a ", [0xff]])) fails :bad_name
+
+test "no arguments make the parser panic" (arguments: List<u8>) {
+  _ = parse(concat(["SPAN t 1 ", arguments])) catch _ { return }
+}

@@ -1,0 +1,15 @@
+// What services report: one operation's start, end and parent.
+
+// Microseconds, from any origin that all of a request's services share.
+pub type Time = Int where it >= 0
+
+// Tracing formats reserve 0 to mean "no span".
+pub type SpanId = u64 where it != 0
+
+pub type Name = Text where 1 <= it.size <= 256
+
+pub data Operation { service: Name, name: Name }
+pub Operation is Ordered
+
+pub data Span { id: SpanId, parent: SpanId?, start: Time, end: Time, operation: Operation }
+  where start <= end

@@ -1,0 +1,49 @@
+// Handles one connection: it reads each line, carries out the request, and sends the reply.
+import net
+import shared_state
+import server/listener
+import ./protocol { Request }
+import ./state { Shared }
+
+const max_line_size = 1_024
+
+pub const options: listener.Options = listener.Options { shutdown_timeout: 4s }
+
+pub fn handle_connection(edit connection: listener.Connection) {
+  loop {
+    connection.mark_idle()  // A shutdown doesn't wait for a connection that is between requests.
+    line = connection.read_line(max_line_size) catch :too_long {
+      // One oversized span mustn't cost a service the spans that it has sent behind it.
+      connection.skip_line()
+      connection.send("ERR line_too_long\n")
+      continue
+    }
+
+    reply = respond(protocol.parse(line)) catch refusal {
+      connection.send("ERR {refusal.name}\n")
+
+      // The client may be speaking another protocol, so its later lines mustn't run as commands.
+      if refusal is :unknown_command { return }
+      continue
+    }
+
+    connection.send(reply)
+  }
+}
+
+fn respond(request: Request) -> Text {
+  match request {
+    :span(trace_id, span) => {
+      shared_state.change(Shared, (state, _) => state.add(trace_id, span))
+      "OK\n"
+    }
+  }
+}
+
+// The listener calls this whenever a connection ends, unless handle_connection returned normally.
+pub fn send_goodbye(socket: net.Conn, reason: listener.EndReason) {
+  match reason {
+    :full => _ = Net.write(socket, "ERR busy\n")
+    :draining | :idle | :too_long | :stopped(_) | :closed | :aborted => {}
+  }
+}
