@@ -1,0 +1,22 @@
+// Spans for the other modules' tests.
+import ./span { Name, Operation, Span, SpanId, Time }
+
+pub fn sample(id: SpanId, parent: SpanId?, start: Time, end: Time, name: Name = "work") -> Span {
+  Span { id, parent, start, end, operation: Operation { service: "app", name } }
+}
+
+// With so few values, generated spans often tie, touch and share an id.
+pub type Few = Int where 0 <= it <= 7
+pub data Sketch { id: Few, parent: Few, start: Few, length: Few, is_read: Bool }
+
+fn Sketch.name(self) -> Name {
+  if @is_read { "read" } else { "write" }
+}
+
+// Spans with any links at all: missing parents, cycles, conflicts and any number of roots.
+pub fn tangled(sketches: [Sketch]) -> List<Span> {
+  sketches.map(sketch => {
+    parent = SpanId.of(u64(sketch.parent))
+    sample(u64(sketch.id + 1), parent, sketch.start, sketch.start + sketch.length, sketch.name())
+  })
+}

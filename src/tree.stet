@@ -1,0 +1,71 @@
+// Assembles one request's tree from the spans that have arrived.
+import ./refusal { Refusal }
+import ./span { Span, SpanId }
+
+pub type Tree {
+  pub readonly spans: Map<SpanId, Span>,  // in order of id
+
+  // The ids of each parent's children. The roots are under none, and a key that isn't in `spans`
+  // holds the place of a parent that hasn't arrived.
+  pub readonly children: Map<SpanId?, List<SpanId>>,
+
+  has_conflict: Bool,
+}
+
+pub type Status =
+  | complete     // There's one root, and every span descends from it.
+  | partial      // There isn't just one root, or some span doesn't descend from it.
+  | conflicting  // Different spans came with the same id.
+
+pub fn assemble(received: [Span]) -> Tree { link(received.sorted_by(span => rank(span))) }
+
+// Every field is in the key, so that no tie is left for the order of arrival to break.
+fn rank(span: Span) -> (u64, Int, Int, u64, Str, Str) {
+  Span { id, parent, start, end, operation } = span
+  (id, end, start, parent else 0, operation.service, operation.name)
+}
+
+// Of the spans that share an id, the last in the list is used.
+fn link(sorted: [Span]) -> Tree {
+  var spans = Map<SpanId, Span>(), has_conflict = false
+  for span in sorted {
+    if spans.get(span.id) is some(other) and other != span { has_conflict = true }
+    spans[span.id] = span
+  }
+
+  var children = Map<SpanId?, List<SpanId>>()
+  for id, span in spans { children.get_or_insert(span.parent, []).push(id) }
+
+  Tree { spans, children, has_conflict }
+}
+
+pub fn Tree.children_of(self, parent: SpanId?) -> [SpanId] { @children.get(parent) else [] }
+
+pub fn Tree.roots(self) -> [SpanId] { @children_of(none) }
+
+pub fn Tree.root(self) -> read Span fails Refusal {
+  match @roots() {
+    [] => fail Refusal.no_root
+    [id] => @spans[id]
+    else => fail Refusal.many_roots
+  }
+}
+
+// Returns the ids that some span names as its parent, but that haven't arrived.
+pub fn Tree.missing_parents(self) -> List<SpanId> {
+  @children.keys().filter_map(parent => parent).filter(id => not @spans.has(id)).sorted()
+}
+
+pub fn Tree.status(self) -> Status {
+  if @has_conflict { return :conflicting }
+  [root] = @roots() else return :partial
+
+  // A span has one parent, so no cycle can be reached from a root.
+  var pending: List<SpanId> = [root], reached = 0
+  while pending.pop() is some(id) {
+    reached += 1
+    pending.extend(@children_of(id))
+  }
+
+  if reached == @spans.size { :complete } else { :partial }
+}

@@ -1,0 +1,39 @@
+import random
+import ./samples { sample, Sketch, tangled }
+
+test "a place is held for each parent until it arrives" {
+  var received: List<Span> = [sample(3, 2, 20, 30)]
+  expect assemble(received).missing_parents() == [2]
+  expect assemble(received).root() fails :no_root
+
+  received.push(sample(1, none, 0, 100))
+  expect assemble(received).missing_parents() == [2]
+  expect assemble(received).status() == :partial
+
+  received.push(sample(2, 1, 10, 40))
+  tree = assemble(received)
+  expect tree.missing_parents().is_empty() and tree.status() == :complete
+  expect tree.root().id == 1 and tree.children_of(1) == [2] and tree.children_of(2) == [3]
+}
+
+test "neither of two roots is chosen" {
+  tree = assemble([sample(1, none, 0, 9), sample(2, none, 0, 5)])
+  expect tree.root() fails :many_roots
+  expect tree.status() == :partial
+}
+
+test "a cycle leaves a tree partial" {
+  expect assemble([sample(1, none, 0, 9), sample(2, 2, 0, 5)]).status() == :partial
+}
+
+test "of two spans with one id, the one that ends later is used" {
+  tree = assemble([sample(1, none, 0, 9), sample(1, none, 2, 5)])
+  expect tree.root().end == 9 and tree.status() == :conflicting
+}
+
+test "order and repeats don't change the tree" (sketches: List<Sketch>, seed: u64) {
+  received = tangled(sketches)
+  var shuffled = received + received[..received.size / 2], rng = random.new(seed)
+  rng.shuffle(edit shuffled)
+  expect assemble(shuffled) == assemble(received)
+}
