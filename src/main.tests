@@ -1,4 +1,5 @@
 // These tests run the real main on a simulated network and clock.
+import tasks
 import server/scenarios { checkpoint, send_sigterm, write_bytes }
 
 fn with_server(scenario: fn()) {
@@ -8,6 +9,36 @@ fn with_server(scenario: fn()) {
 // Sends text on the named connection, which stays open, and returns what arrives within a second.
 fn send(connection: Str, text: Str) -> Text {
   write_bytes(connection, text, 1s).bytes().utf8_lossy()
+}
+
+test "a span that comes before its parent moves into place" with scenarios {
+  with_server(() => {
+    expect send("reader", "TREE t\n") == "ERR unknown_trace\n"
+    expect send("db", "SPAN t c b 20 30 db query\n") == "OK\n"
+    expect send("web", "SPAN t a - 0 100 web GET /cart\n") == "OK\n"
+    expect send("reader", "TREE t\n").lines()
+      == ["OK 3 partial", "0 a - 0 100 web GET /cart", "0 b missing", "1 c b 20 30 db query"]
+
+    expect send("cart", "SPAN t 0B a 10 40 cart load\n") == "OK\n"
+    expect send("reader", "TREE t\n").lines() == [
+      "OK 3 complete",
+      "0 a - 0 100 web GET /cart",
+      "1 b a 10 40 cart load",
+      "2 c b 20 30 db query",
+    ]
+  })
+}
+
+test "services that send at once, and retry, build the same tree" with scenarios {
+  with_server(() => {
+    spans = ["a - 0 9 web home", "b a 1 8 cart load", "c b 2 7 db query"]
+    answers = simulate(only: [], () => {
+      tasks.map_index(5, i => send("service-{i}", "SPAN t {spans[i % 3]}\n"))
+    })
+
+    expect answers.all(answer => answer == "OK\n")
+    expect send("reader", "TREE t\n") == "OK 3 complete\n0 {spans[0]}\n1 {spans[1]}\n2 {spans[2]}\n"
+  })
 }
 
 test "a bad span doesn't lose the ones behind it" with scenarios {

@@ -2,7 +2,7 @@
 import ./refusal { Refusal }
 import ./span { Name, Operation, Span, SpanId, Time }
 
-pub type Request = span(trace: Name, span: Span)
+pub type Request = span(trace: Name, span: Span) | tree(trace: Name)
 
 pub fn parse(line: [u8]) -> Request fails Refusal {
   words = line.words().list()
@@ -10,6 +10,7 @@ pub fn parse(line: [u8]) -> Request fails Refusal {
   arguments = words[1..]
   match command {
     "SPAN" => parse_span(arguments)
+    "TREE" => :tree(parse_trace(arguments))
     else => fail Refusal.unknown_command
   }
 }
@@ -23,6 +24,11 @@ fn parse_span(arguments: [[u8]]) -> Request {
 
   parent_id: SpanId? = if parent == "-" { none } else { parse_id(parent) }
   :span(parse_name(trace), Span { id: parse_id(id), parent: parent_id, start, end, operation })
+}
+
+fn parse_trace(arguments: [[u8]]) -> Name {
+  [trace] = arguments else fail Refusal.bad_arguments
+  parse_name(trace)
 }
 
 // An operation comes last on its line, so that its name can have spaces, as "GET /cart" does.

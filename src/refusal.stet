@@ -5,5 +5,6 @@ pub type Refusal =
   | bad_name         // A name is too long, isn't UTF-8 or has a control character.
   | bad_id           // A span's id isn't a nonzero 64-bit number in hex.
   | bad_time         // A time isn't a whole number in range, or a span ends before it starts.
+  | unknown_trace    // No span of the trace has arrived.
   | no_root          // The trace's root span hasn't arrived.
   | many_roots       // More than one of the trace's spans has no parent.

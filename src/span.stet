@@ -11,5 +11,9 @@ pub type Name = Text where 1 <= it.size <= 256
 pub data Operation { service: Name, name: Name }
 pub Operation is Ordered
 
+pub Operation is Shown {
+  fn text(self) -> Text { "{@service} {@name}" }
+}
+
 pub data Span { id: SpanId, parent: SpanId?, start: Time, end: Time, operation: Operation }
   where start <= end

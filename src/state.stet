@@ -1,5 +1,6 @@
 // The spans that have arrived, which all connections share.
 import shared_state { SharedState, Table, Visitor }
+import ./refusal { Refusal }
 import ./span { Name, Span }
 
 pub shared port Shared = SharedState<State>
@@ -19,4 +20,10 @@ pub fn new() -> SharedState<State> { shared_state.new(State {}, State.visit_tabl
 
 pub fn State.add(edit self, trace_id: Name, span: Span) {
   @traces.get_or_insert(trace_id, Trace {}).spans.put(span, ())
+}
+
+// Returns the spans in no particular order.
+pub fn State.spans_of(self, trace_id: Name) -> List<Span> fails Refusal {
+  found = @traces.get(trace_id) else fail Refusal.unknown_trace
+  found.spans.keys()
 }

@@ -3,7 +3,10 @@ import net
 import shared_state
 import server/listener
 import ./protocol { Request }
+import ./replies
+import ./span { Name }
 import ./state { Shared }
+import ./tree { assemble, Tree }
 
 const max_line_size = 1_024
 
@@ -37,7 +40,12 @@ fn respond(request: Request) -> Text {
       shared_state.change(Shared, (state, _) => state.add(trace_id, span))
       "OK\n"
     }
+    :tree(trace_id) => replies.tree_reply(load_tree(trace_id))
   }
+}
+
+fn load_tree(trace_id: Name) -> Tree {
+  assemble(shared_state.read(Shared, state => state.spans_of(trace_id)))
 }
 
 // The listener calls this whenever a connection ends, unless handle_connection returned normally.
