@@ -29,6 +29,55 @@ test "a span that comes before its parent moves into place" with scenarios {
   })
 }
 
+// The spans of one request, without their trace's id.
+const checkout: List<Text> = [
+  "e d 50 80 bank authorize",
+  "f d 95 400 mail send receipt",
+  "b a 10 40 cart load",
+  "c a 10 25 users load",
+  "d a 45 90 pay charge",
+  "a - 0 100 web POST /checkout",
+]
+
+fn report(trace_id: Str, spans: [Text]) {
+  lines = spans.map(span => "SPAN {trace_id} {span}\n")
+  expect send("service", lines.join("")) == "OK\n".repeat(spans.size)
+}
+
+test "a reader gets the chain that a request waited for" with scenarios {
+  with_server(() => {
+    expect send("reader", "PATH t\n") == "ERR unknown_trace\n"
+    report("t", checkout[..5])
+    expect send("reader", "PATH t\n") == "ERR no_root\n"
+
+    report("t", checkout[5..])
+    expect send("reader", "PATH t\n").lines() == [
+      "OK 7 complete total=100",
+      "0 10 10 a web POST /checkout",
+      "10 40 30 b cart load",
+      "40 45 5 a web POST /checkout",
+      "45 50 5 d pay charge",
+      "50 80 30 e bank authorize",
+      "80 90 10 d pay charge",
+      "90 100 10 a web POST /checkout",
+    ]
+
+    report("u", checkout.reversed())
+    expect send("reader", "PATH u\nTREE u\n") == send("reader", "PATH t\nTREE t\n")
+  })
+}
+
+test "a path says when it can't be trusted" with scenarios {
+  with_server(() => {
+    report("t", ["1 - 0 9 web home", "3 2 1 8 db query"])
+    expect send("reader", "PATH t\n") == "OK 1 partial total=9\n0 9 9 1 web home\n"
+    report("t", ["1 - 0 5 web home"])
+    expect send("reader", "PATH t\n") == "OK 1 conflicting total=9\n0 9 9 1 web home\n"
+    report("t", ["2 - 0 9 web home"])
+    expect send("reader", "PATH t\n") == "ERR many_roots\n"
+  })
+}
+
 test "services that send at once, and retry, build the same tree" with scenarios {
   with_server(() => {
     spans = ["a - 0 9 web home", "b a 1 8 cart load", "c b 2 7 db query"]

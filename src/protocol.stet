@@ -2,7 +2,7 @@
 import ./refusal { Refusal }
 import ./span { Name, Operation, Span, SpanId, Time }
 
-pub type Request = span(trace: Name, span: Span) | tree(trace: Name)
+pub type Request = span(trace: Name, span: Span) | tree(trace: Name) | path(trace: Name)
 
 pub fn parse(line: [u8]) -> Request fails Refusal {
   words = line.words().list()
@@ -11,6 +11,7 @@ pub fn parse(line: [u8]) -> Request fails Refusal {
   match command {
     "SPAN" => parse_span(arguments)
     "TREE" => :tree(parse_trace(arguments))
+    "PATH" => :path(parse_trace(arguments))
     else => fail Refusal.unknown_command
   }
 }

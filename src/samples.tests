@@ -20,3 +20,15 @@ pub fn tangled(sketches: [Sketch]) -> List<Span> {
     sample(u64(sketch.id + 1), parent, sketch.start, sketch.start + sketch.length, sketch.name())
   })
 }
+
+// A complete tree, whose root is span 1. A child may start before its parent or after its end.
+pub fn rooted(sketches: [Sketch]) -> List<Span> {
+  var spans: List<Span> = [sample(1, none, 1, 11, "home")]
+  for sketch in sketches {
+    parent = spans[sketch.parent / 2 % spans.size]
+    start = max(parent.start - 1, 0) + sketch.start
+    spans.push(sample(u64(spans.size + 1), parent.id, start, start + sketch.length, sketch.name()))
+  }
+
+  spans
+}

@@ -17,3 +17,5 @@ pub Operation is Shown {
 
 pub data Span { id: SpanId, parent: SpanId?, start: Time, end: Time, operation: Operation }
   where start <= end
+
+pub fn Span.duration(self) -> Int { @end - @start }

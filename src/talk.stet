@@ -41,6 +41,7 @@ fn respond(request: Request) -> Text {
       "OK\n"
     }
     :tree(trace_id) => replies.tree_reply(load_tree(trace_id))
+    :path(trace_id) => replies.path_reply(load_tree(trace_id))
   }
 }
 
