@@ -78,6 +78,39 @@ test "a path says when it can't be trusted" with scenarios {
   })
 }
 
+test "a reader gets each operation's share of many requests" with scenarios {
+  with_server(() => {
+    expect send("reader", "SHARES\n") == "OK 0 requests=0 skipped=0 total=0\n"
+    report("t", checkout)
+    report("u", ["1 - 0 50 web GET /cart", "2 1 5 45 cart load"])
+    report("v", checkout[..5])
+    expect send("reader", "SHARES\n").lines() == [
+      "OK 5 requests=2 skipped=1 total=150",
+      "46.7% 70 2 cart load",
+      "20.0% 30 1 bank authorize",
+      "16.7% 25 1 web POST /checkout",
+      "10.0% 15 1 pay charge",
+      "6.7% 10 1 web GET /cart",
+    ]
+
+    report("v", checkout[5..])
+    expect send("reader", "SHARES web GET /cart\n").lines()
+      == ["OK 2 requests=1 skipped=0 total=50", "80.0% 40 1 cart load", "20.0% 10 1 web GET /cart"]
+  })
+}
+
+test "the shortest and the longest requests can be added up" with scenarios {
+  with_server(() => {
+    report("t", ["1 - 7 7 web home"])
+    expect send("reader", "SHARES\n") == "OK 0 requests=1 skipped=0 total=0\n"
+
+    for trace_id in ["u", "v"] { report(trace_id, ["1 - 0 {Int.max_value()} web home"]) }
+    total = "18446744073709551614"
+    expect send("reader", "SHARES\n")
+      == "OK 1 requests=3 skipped=0 total={total}\n100.0% {total} 2 web home\n"
+  })
+}
+
 test "services that send at once, and retry, build the same tree" with scenarios {
   with_server(() => {
     spans = ["a - 0 9 web home", "b a 1 8 cart load", "c b 2 7 db query"]

@@ -2,7 +2,11 @@
 import ./refusal { Refusal }
 import ./span { Name, Operation, Span, SpanId, Time }
 
-pub type Request = span(trace: Name, span: Span) | tree(trace: Name) | path(trace: Name)
+pub type Request =
+  | span(trace: Name, span: Span)
+  | tree(trace: Name)
+  | path(trace: Name)
+  | shares(root: Operation?)
 
 pub fn parse(line: [u8]) -> Request fails Refusal {
   words = line.words().list()
@@ -12,6 +16,8 @@ pub fn parse(line: [u8]) -> Request fails Refusal {
     "SPAN" => parse_span(arguments)
     "TREE" => :tree(parse_trace(arguments))
     "PATH" => :path(parse_trace(arguments))
+    "SHARES" if arguments.is_empty() => :shares(none)
+    "SHARES" => :shares(parse_operation(arguments))
     else => fail Refusal.unknown_command
   }
 }

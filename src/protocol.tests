@@ -13,7 +13,7 @@ test "a root has no parent, and ids and times use their whole range" {
 expect parse("") fails :unknown_command
 expect parse("span t 1 - 0 9 a b") fails :unknown_command
 expect parse(each("SPAN", "SPAN t 1 - 0 9", "SPAN t 1 - 0 9 a")) fails :bad_arguments
-expect parse(each("TREE", "TREE t u")) fails :bad_arguments
+expect parse(each("TREE", "TREE t u", "PATH", "SHARES web")) fails :bad_arguments
 
 test "a bad id is refused" {
   id = each("0", "g", "-1", "0x1", "10000000000000000")

@@ -1,7 +1,8 @@
 // Words the answers that readers get. README.md describes their columns.
 import ./critical_path { Piece }
 import ./outline { Row }
-import ./span { SpanId }
+import ./shares { Tally }
+import ./span { Operation, SpanId }
 import ./tree { Tree }
 
 pub fn tree_reply(tree: Tree) -> Text {
@@ -23,6 +24,27 @@ fn path_line(tree: Tree, piece: Piece) -> Text {
   operation = tree.spans[piece.span].operation
   "{piece.start} {piece.end} {piece.length()} {hex(piece.span)} {operation}"
 }
+
+pub fn shares_reply(tally: Tally) -> Text {
+  lines = tally.ranked().map(operation => share_line(tally, operation))
+  listing("requests={tally.requests} skipped={tally.skipped} total={tally.total}", lines)
+}
+
+fn share_line(tally: Tally, operation: Operation) -> Text {
+  share = tally.shares[operation]
+  "{percent(share.time, tally.total)} {share.time} {share.requests} {operation}"
+}
+
+// Rounds to the nearest tenth.
+fn percent(part: i128, whole: i128) -> Text {
+  require whole > 0
+
+  tenths = (part * 1_000 + whole / 2) / whole
+  "{tenths / 10}.{tenths % 10}%"
+}
+
+expect [percent(1, 3), percent(2, 3), percent(1, 2_000), percent(1, 1)]
+  == ["33.3%", "66.7%", "0.1%", "100.0%"]
 
 // The first line says how many follow it, so that a client knows where the reply ends.
 fn listing(summary: Str, lines: [Text]) -> Text {

@@ -27,3 +27,5 @@ pub fn State.spans_of(self, trace_id: Name) -> List<Span> fails Refusal {
   found = @traces.get(trace_id) else fail Refusal.unknown_trace
   found.spans.keys()
 }
+
+pub fn State.trace_ids(self) -> List<Name> { @traces.keys() }

@@ -1,10 +1,14 @@
 // Handles one connection: it reads each line, carries out the request, and sends the reply.
 import net
 import shared_state
+import tasks
 import server/listener
+import server/slots
 import ./protocol { Request }
+import ./refusal { Refusal }
 import ./replies
-import ./span { Name }
+import ./shares { Tally }
+import ./span { Name, Operation }
 import ./state { Shared }
 import ./tree { assemble, Tree }
 
@@ -42,11 +46,29 @@ fn respond(request: Request) -> Text {
     }
     :tree(trace_id) => replies.tree_reply(load_tree(trace_id))
     :path(trace_id) => replies.path_reply(load_tree(trace_id))
+    :shares(root) => report_shares(root)
   }
 }
 
 fn load_tree(trace_id: Name) -> Tree {
   assemble(shared_state.read(Shared, state => state.spans_of(trace_id)))
+}
+
+// A report reads every trace, so running many at once would only slow the senders down.
+fn report_shares(root: Operation?) -> Text {
+  slots.run_when_free("shares", () => 1, 30s, () => replies.shares_reply(tally_traces(root)))
+    else fail Refusal.busy
+}
+
+// Other connections run between one trace and the next.
+fn tally_traces(root: Operation?) -> Tally {
+  var tally = Tally(root)
+  for trace_id in shared_state.read(Shared, state => state.trace_ids()) {
+    if not tasks.yield_now() { fail Refusal.busy }
+    tally.add(load_tree(trace_id))
+  }
+
+  tally
 }
 
 // The listener calls this whenever a connection ends, unless handle_connection returned normally.
