@@ -6,17 +6,19 @@ import cli
 import net
 import tasks
 import server/listener
-import ./state { Shared }
+import ./state { Limits, Quota, Shared }
 import ./talk
 
 data Options is cli.Cli {
-  listen: net.Address,  // where clients connect
+  listen: net.Address,           // where clients connect
+  max_spans: Quota = 1_000_000,  // how many spans to keep
+  max_traces: Quota = 100_000,   // how many requests to keep
 }
 
 // The exit code is 2 for a bad option, and 1 for any other failure.
 fn main() {
-  Options { listen: address } = cli.read<Options>("critical-path")
-  with Shared = state.new() {
+  Options { listen: address, max_spans, max_traces } = cli.read<Options>("critical-path")
+  with Shared = state.new(Limits { spans: max_spans, traces: max_traces }) {
     has_listened = listener.serve(
       address.host,
       address.port,

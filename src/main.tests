@@ -3,7 +3,7 @@ import tasks
 import server/scenarios { checkpoint, send_sigterm, write_bytes }
 
 fn with_server(scenario: fn()) {
-  scenarios.run(main, settings: ["--listen", "127.0.0.1:8090"], scenario)
+  scenarios.run(main, settings: ["--listen", "127.0.0.1:8090", "--max-traces", "3"], scenario)
 }
 
 // Sends text on the named connection, which stays open, and returns what arrives within a second.
@@ -108,6 +108,17 @@ test "the shortest and the longest requests can be added up" with scenarios {
     total = "18446744073709551614"
     expect send("reader", "SHARES\n")
       == "OK 1 requests=3 skipped=0 total={total}\n100.0% {total} 2 web home\n"
+  })
+}
+
+test "a dropped trace's late root isn't taken for a whole request" with scenarios {
+  with_server(() => {
+    report("t", checkout[..5])
+    for trace_id in ["u", "v", "w"] { report(trace_id, ["1 - 0 9 web home"]) }
+    expect send("web", "SPAN t {checkout[5]}\n") == "ERR dropped\n"
+    expect send("reader", "PATH t\n") == "ERR dropped\n"
+    expect send("reader", "SHARES\n")
+      == "OK 1 requests=3 skipped=0 total=27\n100.0% 27 3 web home\n"
   })
 }
 

@@ -6,6 +6,7 @@ pub type Refusal =
   | bad_id           // A span's id isn't a nonzero 64-bit number in hex.
   | bad_time         // A time isn't a whole number in range, or a span ends before it starts.
   | unknown_trace    // No span of the trace has arrived.
+  | dropped          // The trace was too large, or was dropped to make room.
   | busy             // The server is overloaded or stopping, so try again.
   | no_root          // The trace's root span hasn't arrived.
   | many_roots       // More than one of the trace's spans has no parent.

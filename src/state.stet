@@ -1,29 +1,95 @@
 // The spans that have arrived, which all connections share.
-import shared_state { SharedState, Table, Visitor }
+//
+// A trace is kept or dropped as a whole. Keeping only the spans that fit would make its tree depend
+// on their order, and blame parents for their lost children.
+import shared_state { KeyQueue, SharedState, Table, Visitor }
 import ./refusal { Refusal }
 import ./span { Name, Span }
 
 pub shared port Shared = SharedState<State>
 
+pub type Quota = Int where it >= 1
+
+pub data Limits {
+  spans: Quota,
+  traces: Quota,
+  spans_per_trace: Quota = 10_000,
+  dropped_ids: Quota = 100_000,
+}
+
 // A trace is just a set of spans, so it has no record of their order or of repeats.
 type Trace { spans: Table<Span, ()> = Table() }
 
-pub type State { traces: Table<Name, Trace> = Table() }
+pub type State {
+  limits: Limits,
+  traces: Table<Name, Trace> = Table(),
+  span_count: Size = 0,
+  quietest_first: KeyQueue<Name> = KeyQueue(),
+
+  // Without these, a dropped trace's late root would look like a complete request.
+  dropped: KeyQueue<Name> = KeyQueue(),
+}
 
 fn Trace.visit_tables(edit self, edit visitor: Visitor) { @spans.visit(edit visitor) }
 
 fn State.visit_tables(edit self, edit visitor: Visitor) {
   @traces.visit_with_rows(edit visitor, Trace.visit_tables)
+  @quietest_first.visit(edit visitor)
+  @dropped.visit(edit visitor)
 }
 
-pub fn new() -> SharedState<State> { shared_state.new(State {}, State.visit_tables) }
+pub fn new(limits: Limits) -> SharedState<State> {
+  shared_state.new(State { limits }, State.visit_tables)
+}
 
-pub fn State.add(edit self, trace_id: Name, span: Span) {
-  @traces.get_or_insert(trace_id, Trace {}).spans.put(span, ())
+// Returns false if the span's trace has been dropped, now or earlier. That isn't a failure, since
+// a failure would undo the dropping.
+pub fn State.add(edit self, trace_id: Name, span: Span) -> Bool {
+  if @dropped.has(trace_id) { return false }
+  edit spans = @traces.get_or_insert(trace_id, Trace {}).spans
+  if spans.has(span) { return true }
+
+  spans.put(span, ())
+  trace_size = spans.size()
+  @span_count += 1
+  if trace_size > min(@limits.spans_per_trace, @limits.spans) {
+    @drop_trace(trace_id)
+    return false
+  }
+
+  @quietest_first.remove(trace_id)
+  @quietest_first.push_back(trace_id)
+  while @span_count > @limits.spans or @traces.size() > @limits.traces { @drop_quietest() }
+  true
+}
+
+// This is for when memory runs out before the limits are reached. It forgets old ids too, or they
+// would take over the room that their traces left.
+pub fn State.free_memory(edit self) {
+  @drop_quietest()
+  @keep_dropped_ids(max(@traces.size(), @limits.dropped_ids / 100))
+}
+
+// Drops the trace that has gone longest without a new span, if there are any traces.
+fn State.drop_quietest(edit self) {
+  if @quietest_first.first() is some(trace_id) { @drop_trace(trace_id) }
+}
+
+fn State.drop_trace(edit self, trace_id: Name) {
+  @span_count -= @traces.at(trace_id).spans.size()
+  @traces.remove(trace_id)
+  @quietest_first.remove(trace_id)
+  @dropped.push_back(trace_id)
+  @keep_dropped_ids(@limits.dropped_ids)
+}
+
+fn State.keep_dropped_ids(edit self, count: Int) {
+  while @dropped.size() > count { _ = @dropped.pop_front() }
 }
 
 // Returns the spans in no particular order.
 pub fn State.spans_of(self, trace_id: Name) -> List<Span> fails Refusal {
+  if @dropped.has(trace_id) { fail Refusal.dropped }
   found = @traces.get(trace_id) else fail Refusal.unknown_trace
   found.spans.keys()
 }

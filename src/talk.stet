@@ -2,19 +2,20 @@
 import net
 import shared_state
 import tasks
+import server/config
 import server/listener
 import server/slots
 import ./protocol { Request }
 import ./refusal { Refusal }
 import ./replies
 import ./shares { Tally }
-import ./span { Name, Operation }
+import ./span { Name, Operation, Span }
 import ./state { Shared }
 import ./tree { assemble, Tree }
 
 const max_line_size = 1_024
 
-pub const options: listener.Options = listener.Options { shutdown_timeout: 4s }
+pub const options: listener.Options = listener.Options { idle_timeout: 10m, shutdown_timeout: 4s }
 
 pub fn handle_connection(edit connection: listener.Connection) {
   loop {
@@ -41,13 +42,23 @@ pub fn handle_connection(edit connection: listener.Connection) {
 fn respond(request: Request) -> Text {
   match request {
     :span(trace_id, span) => {
-      shared_state.change(Shared, (state, _) => state.add(trace_id, span))
+      collect(trace_id, span)
       "OK\n"
     }
     :tree(trace_id) => replies.tree_reply(load_tree(trace_id))
     :path(trace_id) => replies.path_reply(load_tree(trace_id))
     :shares(root) => report_shares(root)
   }
+}
+
+fn collect(trace_id: Name, span: Span) {
+  // Nothing else removes traces, so just refusing spans would leave the server full forever.
+  if not config.has_memory_for_growth() {
+    shared_state.change(Shared, (state, _) => state.free_memory())
+  }
+
+  is_kept = shared_state.change(Shared, (state, _) => state.add(trace_id, span))
+  if not is_kept { fail Refusal.dropped }
 }
 
 fn load_tree(trace_id: Name) -> Tree {
@@ -60,12 +71,13 @@ fn report_shares(root: Operation?) -> Text {
     else fail Refusal.busy
 }
 
-// Other connections run between one trace and the next.
+// Other connections run between one trace and the next, and may drop some that are still to come.
 fn tally_traces(root: Operation?) -> Tally {
   var tally = Tally(root)
   for trace_id in shared_state.read(Shared, state => state.trace_ids()) {
     if not tasks.yield_now() { fail Refusal.busy }
-    tally.add(load_tree(trace_id))
+    tree = load_tree(trace_id) catch :dropped | :unknown_trace { continue }
+    tally.add(tree)
   }
 
   tally

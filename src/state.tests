@@ -1,0 +1,53 @@
+import ./samples { Few, sample }
+
+const small = Limits { spans: 5, traces: 3, spans_per_trace: 3, dropped_ids: 2 }
+
+fn numbered(number: Int) -> Span { sample(u64(number + 1), none, 0, 9) }
+
+test "the quietest trace makes room, and its late spans are refused" {
+  var state = State { limits: small }
+  for number, trace_id in ["a", "b", "c", "a", "d"] { expect state.add(trace_id, numbered(number)) }
+  expect state.trace_ids().sorted() == ["a", "c", "d"]
+  expect not state.add("b", numbered(9))
+  expect state.spans_of("b") fails :dropped
+}
+
+test "a trace that's too large is dropped whole, but a repeat doesn't count" {
+  var state = State { limits: each(small, Limits { spans: 3, traces: 1 }) }
+  for number in [0, 1, 2, 2] { expect state.add("a", numbered(number)) }
+  expect not state.add("a", numbered(3))
+  expect state.spans_of("a") fails :dropped
+  expect state.span_count == 0
+}
+
+test "the limits hold, and a kept trace has all its spans" (arrivals: List<(Few, Few)>) {
+  var state = State { limits: Limits { ..small, dropped_ids: 8 } }, sent = Map<Name, Set<Span>>()
+  for (trace_number, number) in arrivals {
+    trace_id: Name = "t{trace_number}"
+    sent.get_or_insert(trace_id, Set()).add(numbered(number))
+    is_kept = state.add(trace_id, numbered(number))
+
+    kept = state.trace_ids()
+    expect is_kept == kept.has(trace_id)
+    for id in kept { expect Set.of(state.spans_of(id)) == sent[id] }
+    expect state.span_count == kept.sum(id => sent[id].size)
+    expect kept.size <= small.traces and state.span_count <= small.spans
+  }
+}
+
+test "only the latest dropped ids are remembered" {
+  var state = State { limits: small }
+  for number in 0..6 { expect state.add("t{number}", numbered(0)) }
+  expect state.spans_of("t0") fails :unknown_trace
+  expect state.spans_of("t1") fails :dropped
+}
+
+test "freeing memory doesn't pile up dropped ids" {
+  var state = State { limits: Limits { ..small, dropped_ids: 200 } }
+  for number in 0..10 {
+    state.free_memory()
+    expect state.add("t{number}", numbered(0))
+  }
+
+  expect state.trace_ids() == ["t9"] and state.dropped.keys() == ["t7", "t8"]
+}
