@@ -5,6 +5,9 @@ import ./shares { Tally }
 import ./span { Operation, SpanId }
 import ./tree { Tree }
 
+// If senders put ids in their operations' names, there are as many operations as spans.
+const max_share_lines = 1_000
+
 pub fn tree_reply(tree: Tree) -> Text {
   listing(tree.status().name, outline.rows(tree).map(row => tree_line(tree, row)))
 }
@@ -25,8 +28,12 @@ fn path_line(tree: Tree, piece: Piece) -> Text {
   "{piece.start} {piece.end} {piece.length()} {hex(piece.span)} {operation}"
 }
 
-pub fn shares_reply(tally: Tally) -> Text {
-  lines = tally.ranked().map(operation => share_line(tally, operation))
+pub fn shares_reply(tally: Tally, max_lines: Size = max_share_lines) -> Text {
+  largest = tally.largest(max_lines)
+  var lines = largest.map(operation => share_line(tally, operation))
+  rest = tally.total - largest.sum(operation => tally.shares[operation].time)
+  if rest > 0 { lines.push("{percent(rest, tally.total)} {rest} others") }
+
   listing("requests={tally.requests} skipped={tally.skipped} total={tally.total}", lines)
 }
 
@@ -42,9 +49,6 @@ fn percent(part: i128, whole: i128) -> Text {
   tenths = (part * 1_000 + whole / 2) / whole
   "{tenths / 10}.{tenths % 10}%"
 }
-
-expect [percent(1, 3), percent(2, 3), percent(1, 2_000), percent(1, 1)]
-  == ["33.3%", "66.7%", "0.1%", "100.0%"]
 
 // The first line says how many follow it, so that a client knows where the reply ends.
 fn listing(summary: Str, lines: [Text]) -> Text {

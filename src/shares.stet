@@ -49,8 +49,14 @@ fn Tally.count(edit self, tree: Tree) {
   @requests += 1
 }
 
-// Returns the operations from the largest share to the smallest, and by name in a tie.
-pub fn Tally.ranked(self) -> List<Operation> {
-  ranks = @shares.map((operation, share) => (-share.time, copy operation))
-  ranks.sorted().map(((_, operation)) => copy operation)
+// Returns at most `count` operations, from the largest share down, and by name in a tie.
+pub fn Tally.largest(self, count: Size) -> List<Operation> {
+  // Sorting positions saves copying every name.
+  var positions = List.filled_by(@shares.size, position => position)
+  positions.sort_by(position => {
+    operation = @shares.key_at(position)
+    (-@shares.value_at(position).time, operation.service[..], operation.name[..])
+  })
+
+  positions.first_items(count).map(position => copy @shares.key_at(position))
 }

@@ -15,7 +15,7 @@ test "an operation's time adds up, and each request counts once" {
     [sample(1, none, 0, 100, "home"), sample(2, 1, 0, 30, "query"), sample(3, 1, 50, 90, "query")],
     [sample(1, none, 0, 20, "home")],
   ])
-  expect tally.ranked() == [named("query"), named("home")]
+  expect tally.largest(9) == [named("query"), named("home")]
   expect tally.shares[named("query")] == Share { time: 70, requests: 1 }
   expect tally.shares[named("home")] == Share { time: 50, requests: 2 }
 }

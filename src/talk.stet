@@ -1,4 +1,5 @@
 // Handles one connection: it reads each line, carries out the request, and sends the reply.
+import cores
 import net
 import shared_state
 import tasks
@@ -67,8 +68,12 @@ fn load_tree(trace_id: Name) -> Tree {
 
 // A report reads every trace, so running many at once would only slow the senders down.
 fn report_shares(root: Operation?) -> Text {
-  slots.run_when_free("shares", () => 1, 30s, () => replies.shares_reply(tally_traces(root)))
-    else fail Refusal.busy
+  reply = slots.run_when_free("shares", () => 1, 30s, () => {
+    tally = tally_traces(root)
+    cores.compute(() => replies.shares_reply(tally)) else fail Refusal.busy
+  })
+
+  reply else fail Refusal.busy
 }
 
 // Other connections run between one trace and the next, and may drop some that are still to come.
