@@ -95,3 +95,5 @@ pub fn State.spans_of(self, trace_id: Name) -> List<Span> fails Refusal {
 }
 
 pub fn State.trace_ids(self) -> List<Name> { @traces.keys() }
+
+pub fn State.trace_count(self) -> Size { @traces.size() }

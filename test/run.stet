@@ -3,26 +3,123 @@
 import exec
 import net
 import settings
+import tasks
 import unix
+import server/listener { Connection }
+
+const max_spans = 10_000
 
 fn main() {
+  with_server("1G", () => {
+    check_deepest_trace()
+    check_widest_trace()
+  })
+
+  with_server("64M", check_short_of_memory)
+}
+
+// A hundred services each send a part of one chain.
+fn check_deepest_trace() {
+  _ = tasks.map_index(100, service => {
+    report(List.filled_by(max_spans / 100, i => {
+      id = i * 100 + service + 1
+      parent = if id == 1 { "-" } else { (id - 1).to_radix(16) }
+      "deep {id.to_radix(16)} {parent} {id} {100_001 - id} app call"
+    }))
+  })
+
+  expect_summary("TREE deep", "OK 10000 complete")
+  expect_summary("PATH deep", "OK 19999 complete total=99999")
+}
+
+// Every call has its own name, and each name is as long as it can be.
+fn check_widest_trace() {
+  report(["wide 1 - 0 100000 app root"])
+  report(List.filled_by(max_spans - 1, i => {
+    "wide {(i + 2).to_radix(16)} 1 {2 * i + 1} {2 * i + 2} {i.zero_pad(256)} {i.zero_pad(256)}"
+  }))
+
+  expect_summary("TREE wide", "OK 10000 complete")
+  expect_summary("PATH wide", "OK 19999 complete total=100000")
+  expect_summary("SHARES", "OK 1001 requests=2 skipped=0 total=199999")
+  expect_summary("SPAN wide ffff 1 0 1 app one too many", "ERR dropped")
+}
+
+// This sends more than fits, so traces are dropped while the reader is adding them up.
+fn check_short_of_memory() {
+  _ = tasks.all(
+    () => {
+      for batch in 0..20 {
+        report(List.filled_by(5_000, i => {
+          "{(batch * 5_000 + i).zero_pad(256)} 1 - 0 9 {"s".repeat(256)} {"o".repeat(256)}"
+        }))
+      }
+    },
+    () => {
+      for _ in 0..20 {
+        _ = tasks.sleep(50ms)
+        if not ask("SHARES").starts_with("OK") { panic("a report was refused") }
+      }
+    },
+  )
+
+  expect_summary("PATH {99_999.zero_pad(256)}", "OK 1 complete total=9")
+  if not ask("SHARES").starts_with("OK 1 ") { panic("a full server can't report") }
+}
+
+fn port() -> net.Port { settings.port("PORT") else panic("PORT isn't set") }
+
+fn with_server(memory: Setting, run_checks: fn()) {
   program = Env.get("PROGRAM") else panic("PROGRAM isn't set")
-  port = settings.port("PORT") else panic("PORT isn't set")
-  command = exec.any_program(program, ["--listen", "127.0.0.1:{port}"])
-  :started(server) = exec.start(command, exec.Start { output: :pipe, error: :inherit })
-    else panic("the server didn't start")
+  command = exec.any_program(program, ["--listen", "127.0.0.1:{port()}"])
+  start = exec.Start {
+    output: :pipe,
+    error: :inherit,
+    settings: [exec.EnvVar { name: "STET_MEMORY", value: memory }],
+  }
+
+  :started(server) = exec.start(command, start) else panic("the server didn't start")
   if Exec.stream(server, :output)?.next() is none { panic("the server didn't start") }
 
-  var clients = List<net.Conn>()
-  for _ in 0..100 { clients.push(net.connect("127.0.0.1", port)) }
-  for client in clients { client.add("SPAN t 1 - 0 9 web home\n".bytes) }
-  for client in clients {
-    if (client.next() else []) != "OK\n" { panic("a span was refused") }
-  }
+  run_checks()
 
   // On Windows, :term is a kill.
   stopped = exec.stop(server, :term, 10s)
   if stopped is not :exited(0) and Process.system() is not :windows {
     panic("the server didn't stop cleanly")
   }
+}
+
+fn with_connection<R: Owned>(talk: fn(edit Connection) -> R fails listener.EndReason) -> R {
+  socket = net.connect("127.0.0.1", port()) catch _ { panic("can't connect") }
+  var connection = listener.wrap_outgoing(socket.id(), 60s)
+  talk(edit connection) catch _ { panic("the server ended a connection") }
+}
+
+fn report(spans: [Text]) {
+  with_connection(connection => {
+    connection.send(spans.map(span => "SPAN {span}\n").join(""))
+    for _ in spans {
+      if connection.read_line(1_024) != "OK" { panic("a span was refused") }
+    }
+  })
+}
+
+// Reads the whole reply, and returns its first line.
+fn ask(request: Str) -> Text {
+  with_connection(connection => {
+    connection.send("{request}\n")
+    summary = connection.read_line(1_024).utf8_lossy()
+    if summary.words().list() is ["OK", word, ..] {
+      count = word.to_int() else panic("a listing has no count")
+      for _ in 0..count { _ = connection.read_line(1_024) }
+    }
+
+    summary
+  })
+}
+
+fn expect_summary(request: Str, expected: Str) {
+  summary = ask(request)
+  if summary != expected { panic("{request} gave {summary}, and not {expected}") }
 }
