@@ -13,6 +13,14 @@ data Step { piece: Piece, is_settled: Bool }
 
 // Returns the pieces from the earliest to the latest.
 pub fn find(tree: Tree) -> List<Piece> fails Refusal {
+  claim succeeds == (tree.roots().size == 1)
+
+  // The pieces add up to exactly the root's duration, with no gap and no overlap.
+  claim if succeeds {
+    top = tree.spans[tree.roots()[0]]
+    covers(result, top.start, top.end) and total_length(result) == top.end - top.start
+  }
+
   root = tree.root()
   if root.start == root.end { return [] }
 
@@ -20,6 +28,9 @@ pub fn find(tree: Tree) -> List<Piece> fails Refusal {
   whole = Piece { span: root.id, start: root.start, end: root.end }
   var pending: List<Step> = [Step { piece: whole, is_settled: false }], path = List<Piece>()
   while pending.pop() is some(step) {
+    invariant covers(path, root.start, path.last()?.end else root.start)
+    invariant covers_backward(pending, path.last()?.end else root.start, root.end)
+
     if step.is_settled {
       path.push(step.piece)
     } else {
@@ -27,12 +38,15 @@ pub fn find(tree: Tree) -> List<Piece> fails Refusal {
     }
   }
 
+  proof cover_adds_up(path, root.start, root.end)
   path
 }
 
 // Returns the part of each child that's inside the parent's piece, in order of their ends. That
 // leaves out background work, and so everything below it.
 fn calls_during(tree: Tree, parent: Piece) -> List<Piece> {
+  claim every call in result { parent.start <= call.start and call.end <= parent.end }
+
   var calls = List<Piece>()
   for id in tree.children_of(parent.span) {
     child = tree.spans[id]
@@ -51,8 +65,13 @@ fn calls_during(tree: Tree, parent: Piece) -> List<Piece> {
 // earliest. It was waiting for the call that ended last, and before that for the last one to have
 // ended by the time that call began. Any call that ended in between ran in parallel.
 fn divide(parent: Piece, calls: [Piece]) -> List<Step> {
+  proved require every call in calls { parent.start <= call.start }
+  claim covers_backward(result, parent.start, parent.end)
+
   var steps = List<Step>(), now: Time = parent.end
   for call in reverse calls {
+    invariant parent.start <= now and covers_backward(steps, now, parent.end)
+
     if call.end > now { continue }
     if call.end < now { steps.push(own_time(parent.span, call.end, now)) }
     steps.push(Step { piece: call, is_settled: false })
@@ -67,4 +86,28 @@ fn own_time(span: SpanId, start: Time, end: Time) -> Step {
   require start < end
 
   Step { piece: Piece { span, start, end }, is_settled: true }
+}
+
+// Each piece starts where the one before it ends.
+spec fn covers(pieces: [Piece], start: Int, end: Int) -> Bool {
+  last = pieces.last() else return start == end
+  pieces[0].start == start
+    and last.end == end
+    and every i in 1..pieces.size { pieces[i - 1].end == pieces[i].start }
+}
+
+spec fn covers_backward(steps: [Step], start: Int, end: Int) -> Bool {
+  last = steps.last() else return start == end
+  steps[0].piece.end == end
+    and last.piece.start == start
+    and every i in 1..steps.size { steps[i - 1].piece.start == steps[i].piece.end }
+}
+
+pub spec fn total_length(pieces: [Piece]) -> Int { pieces.sum(piece => piece.end - piece.start) }
+
+proof fn cover_adds_up(pieces: [Piece], start: Int, end: Int) {
+  require covers(pieces, start, end)
+  claim total_length(pieces) == end - start
+
+  if pieces.last() is some(last) { cover_adds_up(pieces[..pieces.size - 1], start, last.start) }
 }
