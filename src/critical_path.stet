@@ -1,7 +1,7 @@
 // Walks backward from a request's finish, to find the chain of spans that determined its length.
 import ./refusal { Refusal }
 import ./span { SpanId, Time }
-import ./tree { Tree }
+import ./tree { ancestor, Tree }
 
 // A stretch of time that belongs to one span.
 pub data Piece { span: SpanId, start: Time, end: Time } where start < end
@@ -21,6 +21,16 @@ pub fn find(tree: Tree) -> List<Piece> fails Refusal {
     covers(result, top.start, top.end) and total_length(result) == top.end - top.start
   }
 
+  // A span is only blamed for time when it and all of its ancestors were running.
+  claim if succeeds {
+    every piece in result { is_inside_ancestors(tree, piece) }
+  }
+
+  // No blamed span, and none above it, started once its parent had ended.
+  claim if succeeds {
+    every piece in result { not is_background(tree, piece.span) }
+  }
+
   root = tree.root()
   if root.start == root.end { return [] }
 
@@ -30,15 +40,26 @@ pub fn find(tree: Tree) -> List<Piece> fails Refusal {
   while pending.pop() is some(step) {
     invariant covers(path, root.start, path.last()?.end else root.start)
     invariant covers_backward(pending, path.last()?.end else root.start, root.end)
+    invariant every piece in path { is_inside_ancestors(tree, piece) }
+    invariant every later in pending { is_inside_ancestors(tree, later.piece) }
 
     if step.is_settled {
       path.push(step.piece)
     } else {
-      pending.append(divide(step.piece, calls_during(tree, step.piece)))
+      steps = divide(step.piece, calls_during(tree, step.piece))
+      prove every part in steps { is_inside_ancestors(tree, part.piece) } by {
+        part_is_inside_ancestors(tree, step.piece, part.piece)
+      }
+
+      pending.append(steps)
     }
   }
 
   proof cover_adds_up(path, root.start, root.end)
+  prove every piece in path { not is_background(tree, piece.span) } by {
+    inside_is_not_background(tree, piece)
+  }
+
   path
 }
 
@@ -46,6 +67,7 @@ pub fn find(tree: Tree) -> List<Piece> fails Refusal {
 // leaves out background work, and so everything below it.
 fn calls_during(tree: Tree, parent: Piece) -> List<Piece> {
   claim every call in result { parent.start <= call.start and call.end <= parent.end }
+  claim every call in result { is_call_of(tree, parent.span, call) }
 
   var calls = List<Piece>()
   for id in tree.children_of(parent.span) {
@@ -67,10 +89,12 @@ fn calls_during(tree: Tree, parent: Piece) -> List<Piece> {
 fn divide(parent: Piece, calls: [Piece]) -> List<Step> {
   proved require every call in calls { parent.start <= call.start }
   claim covers_backward(result, parent.start, parent.end)
+  claim every step in result { is_part_of(parent, calls, step) }
 
   var steps = List<Step>(), now: Time = parent.end
   for call in reverse calls {
     invariant parent.start <= now and covers_backward(steps, now, parent.end)
+    invariant now <= parent.end and every step in steps { is_part_of(parent, calls, step) }
 
     if call.end > now { continue }
     if call.end < now { steps.push(own_time(parent.span, call.end, now)) }
@@ -110,4 +134,43 @@ proof fn cover_adds_up(pieces: [Piece], start: Int, end: Int) {
   claim total_length(pieces) == end - start
 
   if pieces.last() is some(last) { cover_adds_up(pieces[..pieces.size - 1], start, last.start) }
+}
+
+spec fn is_part_of(parent: Piece, calls: [Piece], step: Step) -> Bool {
+  parent.start <= step.piece.start
+    and step.piece.end <= parent.end
+    and if step.is_settled { step.piece.span == parent.span } else { calls.has(step.piece) }
+}
+
+spec fn is_call_of(tree: Tree, parent: SpanId, call: Piece) -> Bool {
+  span = tree.spans.get(call.span) else return false
+  span.parent == parent and span.start <= call.start and call.end <= span.end
+}
+
+spec fn is_inside_ancestors(tree: Tree, piece: Piece) -> Bool {
+  tree.spans.has(piece.span) and every generations: Int {
+    if ancestor(tree, piece.span, generations) is some(above) {
+      above.start <= piece.start and piece.end <= above.end
+    }
+  }
+}
+
+spec fn is_background(tree: Tree, id: SpanId) -> Bool {
+  any generations: Int {
+    generations > 0
+      and ancestor(tree, id, generations - 1) is some(child)
+      and ancestor(tree, id, generations) is some(parent)
+      and child.start >= parent.end
+  }
+}
+
+proof fn part_is_inside_ancestors(tree: Tree, whole: Piece, part: Piece) {
+  require is_inside_ancestors(tree, whole), whole.start <= part.start, part.end <= whole.end
+  require part.span == whole.span or is_call_of(tree, whole.span, part)
+  claim is_inside_ancestors(tree, part)
+}
+
+proof fn inside_is_not_background(tree: Tree, piece: Piece) {
+  require is_inside_ancestors(tree, piece)
+  claim not is_background(tree, piece.span)
 }

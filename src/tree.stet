@@ -11,6 +11,16 @@ pub type Tree {
 
   has_conflict: Bool,
 }
+  claim every id, span in @spans { span.id == id }
+
+  // A span is listed under the parent that it names, whether or not that has arrived, and only
+  // there.
+  claim every id, span in @spans {
+    @children.has(span.parent) and @children[span.parent].has(id)
+  }
+  claim every parent, ids in @children {
+    every id in ids { @spans.has(id) and @spans[id].parent == parent }
+  }
 
 pub type Status =
   | complete     // There's one root, and every span descends from it.
@@ -68,4 +78,13 @@ pub fn Tree.status(self) -> Status {
   }
 
   if reached == @spans.size { :complete } else { :partial }
+}
+
+// Follows the spans' own parent ids, so that claims don't depend on `children`. With 0 generations,
+// this is the span itself.
+pub spec fn ancestor(tree: Tree, id: SpanId, generations: Int) -> Span? {
+  span = tree.spans.get(id) else return none
+  if generations <= 0 { return span }
+  parent = span.parent else return none
+  ancestor(tree, parent, generations - 1)
 }
