@@ -1,6 +1,6 @@
 // Walks backward from a request's finish, to find the chain of spans that determined its length.
 import ./refusal { Refusal }
-import ./span { SpanId, Time }
+import ./span { Span, SpanId, Time }
 import ./tree { ancestor, Tree }
 
 // A stretch of time that belongs to one span.
@@ -31,6 +31,12 @@ pub fn find(tree: Tree) -> List<Piece> fails Refusal {
     every piece in result { not is_background(tree, piece.span) }
   }
 
+  // A span isn't blamed for the moment when a call of its own finished. Without this, blaming the
+  // root for everything would meet the claims above.
+  claim if succeeds {
+    every piece in result { hides_no_call(tree, piece) }
+  }
+
   root = tree.root()
   if root.start == root.end { return [] }
 
@@ -42,6 +48,8 @@ pub fn find(tree: Tree) -> List<Piece> fails Refusal {
     invariant covers_backward(pending, path.last()?.end else root.start, root.end)
     invariant every piece in path { is_inside_ancestors(tree, piece) }
     invariant every later in pending { is_inside_ancestors(tree, later.piece) }
+    invariant every piece in path { hides_no_call(tree, piece) }
+    invariant every later in pending { not later.is_settled or hides_no_call(tree, later.piece) }
 
     if step.is_settled {
       path.push(step.piece)
@@ -51,6 +59,7 @@ pub fn find(tree: Tree) -> List<Piece> fails Refusal {
         part_is_inside_ancestors(tree, step.piece, part.piece)
       }
 
+      prove every part in steps { not part.is_settled or hides_no_call(tree, part.piece) }
       pending.append(steps)
     }
   }
@@ -68,9 +77,16 @@ pub fn find(tree: Tree) -> List<Piece> fails Refusal {
 fn calls_during(tree: Tree, parent: Piece) -> List<Piece> {
   claim every call in result { parent.start <= call.start and call.end <= parent.end }
   claim every call in result { is_call_of(tree, parent.span, call) }
+  claim is_in_order_of_ends(result)
+  claim every _, child in tree.spans {
+    child.parent != parent.span or has_call(result, parent, child)
+  }
 
+  children = tree.children_of(parent.span)
   var calls = List<Piece>()
-  for id in tree.children_of(parent.span) {
+  for at, id in children {
+    invariant every i in 0..at { has_call(calls, parent, tree.spans[children[i]]) }
+
     child = tree.spans[id]
     start = max(child.start, parent.start)
     end = min(child.end, parent.end)
@@ -88,13 +104,15 @@ fn calls_during(tree: Tree, parent: Piece) -> List<Piece> {
 // ended by the time that call began. Any call that ended in between ran in parallel.
 fn divide(parent: Piece, calls: [Piece]) -> List<Step> {
   proved require every call in calls { parent.start <= call.start }
+  proved require is_in_order_of_ends(calls)
   claim covers_backward(result, parent.start, parent.end)
   claim every step in result { is_part_of(parent, calls, step) }
 
   var steps = List<Step>(), now: Time = parent.end
-  for call in reverse calls {
+  for at, call in reverse calls {
     invariant parent.start <= now and covers_backward(steps, now, parent.end)
     invariant now <= parent.end and every step in steps { is_part_of(parent, calls, step) }
+    invariant every i in at..calls.size { calls[i].end > now }
 
     if call.end > now { continue }
     if call.end < now { steps.push(own_time(parent.span, call.end, now)) }
@@ -139,12 +157,23 @@ proof fn cover_adds_up(pieces: [Piece], start: Int, end: Int) {
 spec fn is_part_of(parent: Piece, calls: [Piece], step: Step) -> Bool {
   parent.start <= step.piece.start
     and step.piece.end <= parent.end
-    and if step.is_settled { step.piece.span == parent.span } else { calls.has(step.piece) }
+    and if step.is_settled {
+      step.piece.span == parent.span and every call in calls { not ends_in(call.end, step.piece) }
+    } else {
+      calls.has(step.piece)
+    }
 }
 
 spec fn is_call_of(tree: Tree, parent: SpanId, call: Piece) -> Bool {
   span = tree.spans.get(call.span) else return false
   span.parent == parent and span.start <= call.start and call.end <= span.end
+}
+
+// If the child ran at all during the parent's piece, it's among the calls.
+spec fn has_call(calls: [Piece], parent: Piece, child: Span) -> Bool {
+  end = min(child.end, parent.end)
+  end <= max(child.start, parent.start)
+    or any call in calls { call.span == child.id and call.end == end }
 }
 
 spec fn is_inside_ancestors(tree: Tree, piece: Piece) -> Bool {
@@ -161,6 +190,20 @@ spec fn is_background(tree: Tree, id: SpanId) -> Bool {
       and ancestor(tree, id, generations - 1) is some(child)
       and ancestor(tree, id, generations) is some(parent)
       and child.start >= parent.end
+  }
+}
+
+spec fn hides_no_call(tree: Tree, piece: Piece) -> Bool {
+  every _, child in tree.spans {
+    if child.parent == piece.span and child.start < child.end { not ends_in(child.end, piece) }
+  }
+}
+
+spec fn ends_in(end: Int, piece: Piece) -> Bool { piece.start < end <= piece.end }
+
+spec fn is_in_order_of_ends(calls: [Piece]) -> Bool {
+  every j in 0..calls.size {
+    every i in 0..j { calls[i].end <= calls[j].end }
   }
 }
 
