@@ -27,7 +27,22 @@ pub type Status =
   | partial      // There isn't just one root, or some span doesn't descend from it.
   | conflicting  // Different spans came with the same id.
 
-pub fn assemble(received: [Span]) -> Tree { link(received.sorted_by(span => rank(span))) }
+pub fn assemble(received: [Span]) -> Tree {
+  // No span is lost, and none is made up.
+  claim every span in received { result.spans.has(span.id) }
+  claim every _, span in result.spans { received.has(span) }
+
+  link(in_rank_order(received))
+}
+
+pub proof fn arrival_order_is_ignored(first: [Span], second: [Span]) {
+  require is_permutation(first, second)
+  claim identical(assemble(first), assemble(second))
+
+  permutation_sorted(in_rank_order(first), in_rank_order(second), (a, b) => rank(a) < rank(b))
+}
+
+fn in_rank_order(spans: [Span]) -> List<Span> { spans.sorted_by(span => rank(span)) }
 
 // Every field is in the key, so that no tie is left for the order of arrival to break.
 fn rank(span: Span) -> (u64, Int, Int, u64, Str, Str) {
