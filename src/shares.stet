@@ -1,5 +1,5 @@
 // Adds up each operation's time on the critical paths of many requests.
-import ./critical_path
+import ./critical_path { total_length }
 import ./span { Operation }
 import ./tree { Tree }
 
@@ -13,6 +13,7 @@ pub type Tally {
   pub readonly skipped: Size = 0,   // how many weren't, because their trees aren't complete
   only: Operation?,
 }
+  claim @shares.values().sum(share => share.time) == @total
 
 // With `only`, the tally ignores requests whose root is any other operation.
 pub fn Tally.new(take only: Operation?) -> Tally { Tally { only } }
@@ -36,9 +37,17 @@ fn Tally.may_cover(self, tree: Tree) -> Bool {
 }
 
 fn Tally.count(edit self, tree: Tree) {
+  claim if succeeds {
+    root = tree.spans[tree.roots()[0]]
+    @total == old @total + (root.end - root.start) and @requests == old @requests + 1
+  }
+
   duration = tree.root().duration()
   var blamed = Set<Operation>()
-  for piece in critical_path.find(tree) {
+  path = critical_path.find(tree)
+  for at, piece in path {
+    invariant @shares.values().sum(each => each.time) == @total + total_length(path[..at])
+
     operation = tree.spans[piece.span].operation
     edit share = @shares.get_or_insert(operation, Share {})
     share.time += piece.length()
