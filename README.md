@@ -1,3 +1,67 @@
 # Trace Critical Path Finder
 
 A TCP server that collects spans in any order, and shows what each request was really waiting for.
+
+    stet build
+    tmp/main --listen 127.0.0.1:9411
+
+It keeps everything in memory, so a restart empties it. There's no sign-in: anyone who can reach the port can send and read spans.
+
+## An example
+A checkout loads a cart and a user in parallel, takes a payment, and mails a receipt in the background. In bash:
+
+    exec 3<>/dev/tcp/127.0.0.1/9411
+    cat >&3 <<END
+    SPAN t1 e d 95 400 mail send receipt
+    SPAN t1 b a 0 40 cart load
+    SPAN t1 c a 0 25 users load
+    SPAN t1 a - 0 100 web POST /checkout
+    SPAN t1 d a 40 90 pay charge
+    PATH t1
+    SHARES
+    END
+    head -n 13 <&3
+
+After an `OK` for each span, that prints:
+
+    OK 3 complete total=100
+    0 40 40 b cart load
+    40 90 50 d pay charge
+    90 100 10 a web POST /checkout
+    OK 3 requests=1 skipped=0 total=100
+    50.0% 50 1 pay charge
+    40.0% 40 1 cart load
+    10.0% 10 1 web POST /checkout
+
+## The protocol
+Each request is one line of words. You can send many without waiting, as long as you keep reading the replies. A reply that begins `OK n` is followed by n lines.
+
+| Request | Reply | Each line after it |
+|-|-|-|
+| `SPAN trace id parent start end service operation` | `OK` | |
+| `TREE trace` | `OK n status` | `depth id parent start end service operation`, or `0 id missing` for a parent that hasn't arrived |
+| `PATH trace` | `OK n status total=T` | `start end length id service operation`, earliest first |
+| `SHARES`, or `SHARES service operation` for the requests with that root | `OK n requests=R skipped=S total=T` | `percent time requests service operation`, largest first |
+
+- `id` and `parent` are nonzero 64-bit numbers in hex. A root's parent is `-`.
+- Times are whole microseconds, from 0 to 2^63 - 1.
+- `trace` and `service` are words, and `operation` is the rest of the line. Each is up to 256 bytes of printable UTF-8.
+- `status` is `complete` if every span descends from one root, `conflicting` if different spans share an id, and otherwise `partial`. Sending the same span again is harmless.
+- `SHARES` counts the complete traces and skips the others. A line's `requests` is how many paths the operation was on. After 1,000 operations, the rest are summed as `percent time others`.
+
+A refusal is `ERR` and a word. That's `line_too_long` for a line over 1,024 bytes, and src/refusal.stet explains the others.
+
+## How the path is found
+The walk starts at the root's end. A span was waiting for the child that ended last, and before that for the last child to have ended by the time that one began. The time in between is its own. Each of those children is divided in the same way. A child is first trimmed to fit inside its parent, so one that starts at or after its parent's end is left out.
+
+## Limits
+The server keeps 1,000,000 spans (`--max-spans`) in 100,000 traces (`--max-traces`), which takes about 260 MB with ordinary names. Past that, or when memory is short, it drops the traces that have gone longest without a new span. It also drops any trace of over 10,000 spans. A trace is dropped whole, and its later spans and readers get `ERR dropped`.
+
+## What's proved
+- A tree has a path exactly when it has one root. The pieces run from the root's start to its end with no gap or overlap, and add up to its duration.
+- A span is blamed only for time when it and all of its ancestors were running. Work that starts at or after its parent's end is never blamed, and nor is anything below it.
+- A span is never blamed for the last microsecond of one of its children.
+- The same spans, in any order, give an identical tree. It has a span for every id that was received, each under the parent that it names, and no span that wasn't received.
+- The operations' times add up to the durations of the requests that were counted.
+
+Those are about the functions that build a tree, a path and a tally, whenever they return. The rest is only tested: that they do return; exactly which child is blamed, and that orphans aren't (both against a slow model); that repeats change nothing; statuses; which requests are counted, and which operation gets each piece's time; keeping and dropping traces; and reading requests and writing replies. The ranges of ids, times and names are checked as each line is read.
