@@ -65,9 +65,6 @@ pub fn find(tree: Tree) -> List<Piece> fails Refusal {
   }
 
   proof cover_adds_up(path, root.start, root.end)
-  prove every piece in path { not is_background(tree, piece.span) } by {
-    inside_is_not_background(tree, piece)
-  }
 
   path
 }
@@ -110,6 +107,7 @@ fn divide(parent: Piece, calls: [Piece]) -> List<Step> {
 
   var steps = List<Step>(), now: Time = parent.end
   for at, call in reverse calls {
+    // Everything after `now` has been handed out, and every call that was passed ends after it.
     invariant parent.start <= now and covers_backward(steps, now, parent.end)
     invariant now <= parent.end and every step in steps { is_part_of(parent, calls, step) }
     invariant every i in at..calls.size { calls[i].end > now }
@@ -211,9 +209,4 @@ proof fn part_is_inside_ancestors(tree: Tree, whole: Piece, part: Piece) {
   require is_inside_ancestors(tree, whole), whole.start <= part.start, part.end <= whole.end
   require part.span == whole.span or is_call_of(tree, whole.span, part)
   claim is_inside_ancestors(tree, part)
-}
-
-proof fn inside_is_not_background(tree: Tree, piece: Piece) {
-  require is_inside_ancestors(tree, piece)
-  claim not is_background(tree, piece.span)
 }

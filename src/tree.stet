@@ -39,6 +39,7 @@ pub proof fn arrival_order_is_ignored(first: [Span], second: [Span]) {
   require is_permutation(first, second)
   claim identical(assemble(first), assemble(second))
 
+  // Different spans never have the same rank, so there's only one sorted order.
   permutation_sorted(in_rank_order(first), in_rank_order(second), (a, b) => rank(a) < rank(b))
 }
 
