@@ -9,7 +9,7 @@ pub type Tree {
   // holds the place of a parent that hasn't arrived.
   pub readonly children: Map<SpanId?, List<SpanId>>,
 
-  has_conflict: Bool,
+  pub readonly has_conflict: Bool,  // Different spans came with the same id.
 }
   claim every id, span in @spans { span.id == id }
 
@@ -32,6 +32,10 @@ pub fn assemble(received: [Span]) -> Tree {
   claim every span in received { result.spans.has(span.id) }
   claim every _, span in result.spans { received.has(span) }
 
+  // Of different spans with one id, the right one is used, and the tree shows that they differed.
+  claim every span in received { is_used_over(result.spans[span.id], span) }
+  claim result.has_conflict == any span in received { result.spans[span.id] != span }
+
   link(in_rank_order(received))
 }
 
@@ -53,8 +57,31 @@ fn rank(span: Span) -> (u64, Int, Int, u64, Str, Str) {
 
 // Of the spans that share an id, the last in the list is used.
 fn link(sorted: [Span]) -> Tree {
+  proved require every j in 0..sorted.size {
+    every i in 0..j {
+      sorted[i].id != sorted[j].id or is_used_over(sorted[j], sorted[i])
+    }
+  }
+
+  claim every span in sorted {
+    result.spans.has(span.id) and is_used_over(result.spans[span.id], span)
+  }
+
+  claim every _, span in result.spans { sorted.has(span) }
+  claim result.has_conflict == any span in sorted { result.spans[span.id] != span }
+
   var spans = Map<SpanId, Span>(), has_conflict = false
-  for span in sorted {
+  for at, span in sorted {
+    invariant every id, used in spans {
+      used.id == id and any i in 0..at { sorted[i] == used }
+    }
+
+    invariant every i in 0..at {
+      spans.has(sorted[i].id) and is_used_over(spans[sorted[i].id], sorted[i])
+    }
+
+    invariant has_conflict == any i in 0..at { spans[sorted[i].id] != sorted[i] }
+
     if spans.get(span.id) is some(other) and other != span { has_conflict = true }
     spans[span.id] = span
   }
@@ -94,6 +121,19 @@ pub fn Tree.status(self) -> Status {
   }
 
   if reached == @spans.size { :complete } else { :partial }
+}
+
+// The one that ends last is used. A tie goes to the greater start, parent, service and operation.
+// This mustn't call `rank`, which it checks.
+spec fn is_used_over(used: Span, other: Span) -> Bool {
+  if used.end != other.end { return used.end > other.end }
+  if used.start != other.start { return used.start > other.start }
+  if used.parent != other.parent { return (used.parent else 0) > (other.parent else 0) }
+  if used.operation.service != other.operation.service {
+    return used.operation.service > other.operation.service
+  }
+
+  used.operation.name >= other.operation.name
 }
 
 // Follows the spans' own parent ids, so that claims don't depend on `children`. With 0 generations,

@@ -1,5 +1,6 @@
 import random
 import ./samples { sample, Sketch, tangled }
+import ./span { Operation }
 
 test "a place is held for each parent until it arrives" {
   var received: List<Span> = [sample(3, 2, 20, 30)]
@@ -29,6 +30,21 @@ test "a cycle leaves a tree partial" {
 test "of two spans with one id, the one that ends later is used" {
   tree = assemble([sample(1, none, 0, 9), sample(1, none, 2, 5)])
   expect tree.root().end == 9 and tree.status() == :conflicting
+}
+
+test "a tie goes to the greater start, then parent, service and operation" {
+  used = Span { ..sample(1, 5, 4, 9), operation: Operation { service: "m", name: "m" } }
+
+  // Each of these loses on one field, though it would win on all the later ones.
+  other = each(
+    Span { ..used, start: 3, parent: 6, operation: Operation { service: "z", name: "z" } },
+    Span { ..used, parent: 4, operation: Operation { service: "z", name: "z" } },
+    Span { ..used, parent: none, operation: Operation { service: "z", name: "z" } },
+    Span { ..used, operation: Operation { service: "a", name: "z" } },
+    Span { ..used, operation: Operation { service: "m", name: "a" } },
+  )
+  tree = assemble(each([used, other], [other, used]))
+  expect tree.spans[1] == used and tree.status() == :conflicting
 }
 
 test "order and repeats don't change the tree" (sketches: List<Sketch>, seed: u64) {
