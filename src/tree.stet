@@ -39,15 +39,26 @@ pub fn assemble(received: [Span]) -> Tree {
   link(in_rank_order(received))
 }
 
+// The tree depends only on which spans came, and not on their order or on how often each came.
 pub proof fn arrival_order_is_ignored(first: [Span], second: [Span]) {
-  require is_permutation(first, second)
-  claim identical(assemble(first), assemble(second))
+  require every span in first { second.has(span) }
+  require every span in second { first.has(span) }
+  claim if assemble(first) returns one and assemble(second) returns other { identical(one, other) }
 
   // Different spans never have the same rank, so there's only one sorted order.
-  permutation_sorted(in_rank_order(first), in_rank_order(second), (a, b) => rank(a) < rank(b))
+  same_members_sorted(in_rank_order(first), in_rank_order(second), (a, b) => rank(a) < rank(b))
 }
 
-fn in_rank_order(spans: [Span]) -> List<Span> { spans.sorted_by(span => rank(span)) }
+// Lists each span once.
+fn in_rank_order(spans: [Span]) -> List<Span> {
+  claim result.strictly_sorted((a, b) => rank(a) < rank(b))
+  claim every span in spans { result.has(span) }
+  claim every span in result { spans.has(span) }
+
+  var sorted = spans.sorted_by(span => rank(span))
+  sorted.dedup()
+  sorted
+}
 
 // Every field is in the key, so that no tie is left for the order of arrival to break.
 fn rank(span: Span) -> (u64, Int, Int, u64, Str, Str) {
