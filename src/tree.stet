@@ -1,4 +1,6 @@
 // Assembles one request's tree from the spans that have arrived.
+part proofs/tree
+
 import ./refusal { Refusal }
 import ./span { Span, SpanId }
 
@@ -13,14 +15,14 @@ pub type Tree {
 }
   claim every id, span in @spans { span.id == id }
 
-  // A span is listed under the parent that it names, whether or not that has arrived, and only
-  // there.
+  // A span is listed once, under the parent that it names, whether or not that has arrived.
   claim every id, span in @spans {
     @children.has(span.parent) and @children[span.parent].has(id)
   }
   claim every parent, ids in @children {
     every id in ids { @spans.has(id) and @spans[id].parent == parent }
   }
+  claim every _, ids in @children { ids.all_distinct(id => id) }
 
 pub type Status =
   | complete     // There's one root, and every span descends from it.
@@ -98,7 +100,20 @@ fn link(sorted: [Span]) -> Tree {
   }
 
   var children = Map<SpanId?, List<SpanId>>()
-  for id, span in spans { children.get_or_insert(span.parent, []).push(id) }
+  for id, span in spans {
+    invariant every _, ids in children { ids.all_distinct(each => each) }
+    invariant every parent, ids in children {
+      every child in ids {
+        not _rest.has(child) and spans.has(child) and spans[child].parent == parent
+      }
+    }
+
+    invariant every child, done in spans {
+      _rest.has(child) or (children.has(done.parent) and children[done.parent].has(child))
+    }
+
+    children.get_or_insert(span.parent, []).push(id)
+  }
 
   Tree { spans, children, has_conflict }
 }
@@ -121,17 +136,49 @@ pub fn Tree.missing_parents(self) -> List<SpanId> {
 }
 
 pub fn Tree.status(self) -> Status {
+  claim (result is :conflicting) == @has_conflict
+  claim (result is :complete) == is_complete(self)
+  claim terminates
+
   if @has_conflict { return :conflicting }
   [root] = @roots() else return :partial
 
   // A span has one parent, so no cycle can be reached from a root.
   var pending: List<SpanId> = [root], reached = 0
+  spec var seen = List<SpanId>()
   while pending.pop() is some(id) {
+    invariant reached == seen.size and reached <= @spans.size
+    invariant is_search(self, seen, pending)
+    decreases @spans.size - reached
+
+    proof search_goes_on(self, seen, pending, id)
+    spec seen = seen + [id]
     reached += 1
     pending.extend(@children_of(id))
   }
 
+  proof search_is_over(self, seen)
+
   if reached == @spans.size { :complete } else { :partial }
+}
+
+// No two spans shared an id, there's one root, and every span descends from it.
+pub spec fn is_complete(tree: Tree) -> Bool {
+  not tree.has_conflict
+    and tree.roots().size == 1
+    and every id, _ in tree.spans { descends_from_root(tree, id) }
+}
+
+// An Int in an `any` has only 64 bits, and this has no limit.
+pub spec data Distance { generations: Int }
+
+// The span is a root, or following its parents leads to one.
+pub spec fn descends_from_root(tree: Tree, id: SpanId) -> Bool {
+  any distance: Distance { is_root_at(tree, id, distance) }
+}
+
+spec fn is_root_at(tree: Tree, id: SpanId, distance: Distance) -> Bool {
+  ancestor(tree, id, distance.generations) is some(top) and top.parent is none
 }
 
 // The one that ends last is used. A tie goes to the greater start, parent, service and operation.
