@@ -1,7 +1,7 @@
 // Walks backward from a request's finish, to find the chain of spans that determined its length.
 import ./refusal { Refusal }
 import ./span { Span, SpanId, Time }
-import ./tree { ancestor, Tree }
+import ./tree { ancestor, child_descends_from_root, descends_from_root, Tree }
 
 // A stretch of time that belongs to one span.
 pub data Piece { span: SpanId, start: Time, end: Time } where start < end
@@ -26,6 +26,11 @@ pub fn find(tree: Tree) -> List<Piece> fails Refusal {
     every piece in result { is_inside_ancestors(tree, piece) }
   }
 
+  // An orphan, or a span in a cycle, is never blamed.
+  claim if succeeds {
+    every piece in result { descends_from_root(tree, piece.span) }
+  }
+
   // No blamed span, and none above it, started once its parent had ended.
   claim if succeeds {
     every piece in result { not is_background(tree, piece.span) }
@@ -42,12 +47,15 @@ pub fn find(tree: Tree) -> List<Piece> fails Refusal {
 
   // This is a stack and not a recursion, since senders decide how deep a tree is.
   whole = Piece { span: root.id, start: root.start, end: root.end }
+  proof child_descends_from_root(tree, root.id)
   var pending: List<Step> = [Step { piece: whole, is_settled: false }], path = List<Piece>()
   while pending.pop() is some(step) {
     invariant covers(path, root.start, path.last()?.end else root.start)
     invariant covers_backward(pending, path.last()?.end else root.start, root.end)
     invariant every piece in path { is_inside_ancestors(tree, piece) }
     invariant every later in pending { is_inside_ancestors(tree, later.piece) }
+    invariant every piece in path { descends_from_root(tree, piece.span) }
+    invariant every later in pending { descends_from_root(tree, later.piece.span) }
     invariant every piece in path { hides_no_call(tree, piece) }
     invariant every later in pending { not later.is_settled or hides_no_call(tree, later.piece) }
 
@@ -57,6 +65,10 @@ pub fn find(tree: Tree) -> List<Piece> fails Refusal {
       steps = divide(step.piece, calls_during(tree, step.piece))
       prove every part in steps { is_inside_ancestors(tree, part.piece) } by {
         part_is_inside_ancestors(tree, step.piece, part.piece)
+      }
+
+      prove every part in steps { descends_from_root(tree, part.piece.span) } by {
+        if not part.is_settled { child_descends_from_root(tree, part.piece.span) }
       }
 
       prove every part in steps { not part.is_settled or hides_no_call(tree, part.piece) }
