@@ -1,7 +1,13 @@
 // Walks backward from a request's finish, to find the chain of spans that determined its length.
+part proofs/critical_path
+
+import ./blame {
+  awaited_child, awaited_descendant, has_ended, is_blamed_over, is_last_to_end, is_to_blame,
+  trimmed,
+}
 import ./refusal { Refusal }
 import ./span { Span, SpanId, Time }
-import ./tree { ancestor, child_descends_from_root, descends_from_root, Tree }
+import ./tree { ancestor, child_descends_from_root, descends_from_root, Distance, Tree }
 
 // A stretch of time that belongs to one span.
 pub data Piece { span: SpanId, start: Time, end: Time } where start < end
@@ -19,6 +25,15 @@ pub fn find(tree: Tree) -> List<Piece> fails Refusal {
   claim if succeeds {
     top = tree.spans[tree.roots()[0]]
     covers(result, top.start, top.end) and total_length(result) == top.end - top.start
+  }
+
+  // Each microsecond goes to the span that the rules in blame.stet name.
+  claim if succeeds {
+    every piece in result {
+      every tick in piece.start..piece.end {
+        is_to_blame(tree, tree.spans[tree.roots()[0]], tick, piece.span)
+      }
+    }
   }
 
   // A span is only blamed for time when it and all of its ancestors were running.
@@ -48,12 +63,18 @@ pub fn find(tree: Tree) -> List<Piece> fails Refusal {
   // This is a stack and not a recursion, since senders decide how deep a tree is.
   whole = Piece { span: root.id, start: root.start, end: root.end }
   proof child_descends_from_root(tree, root.id)
+  proof whole_is_right(tree, root, whole)
   var pending: List<Step> = [Step { piece: whole, is_settled: false }], path = List<Piece>()
   while pending.pop() is some(step) {
     invariant covers(path, root.start, path.last()?.end else root.start)
     invariant covers_backward(pending, path.last()?.end else root.start, root.end)
     invariant every piece in path { is_inside_ancestors(tree, piece) }
     invariant every later in pending { is_inside_ancestors(tree, later.piece) }
+    invariant every piece in path {
+      every tick in piece.start..piece.end { is_to_blame(tree, root, tick, piece.span) }
+    }
+
+    invariant every later in pending { is_right(tree, root, later) }
     invariant every piece in path { descends_from_root(tree, piece.span) }
     invariant every later in pending { descends_from_root(tree, later.piece.span) }
     invariant every piece in path { hides_no_call(tree, piece) }
@@ -62,7 +83,12 @@ pub fn find(tree: Tree) -> List<Piece> fails Refusal {
     if step.is_settled {
       path.push(step.piece)
     } else {
-      steps = divide(step.piece, calls_during(tree, step.piece))
+      calls = calls_during(tree, step.piece)
+      steps = divide(step.piece, calls)
+      prove every part in steps { is_right(tree, root, part) } by {
+        part_is_right(tree, root, step, calls, part)
+      }
+
       prove every part in steps { is_inside_ancestors(tree, part.piece) } by {
         part_is_inside_ancestors(tree, step.piece, part.piece)
       }
@@ -87,6 +113,7 @@ fn calls_during(tree: Tree, parent: Piece) -> List<Piece> {
   claim every call in result { parent.start <= call.start and call.end <= parent.end }
   claim every call in result { is_call_of(tree, parent.span, call) }
   claim is_in_order_of_ends(result)
+  claim are_ranked_calls(tree, parent, result)
   claim every _, child in tree.spans {
     child.parent != parent.span or has_call(result, parent, child)
   }
@@ -95,6 +122,13 @@ fn calls_during(tree: Tree, parent: Piece) -> List<Piece> {
   var calls = List<Piece>()
   for at, id in children {
     invariant every i in 0..at { has_call(calls, parent, tree.spans[children[i]]) }
+    invariant every i in 0..at {
+      if trimmed(tree.spans[children[i]], parent) is some(call) { calls.has(call) }
+    }
+
+    invariant every call in calls {
+      tree.spans.has(call.span) and trimmed(tree.spans[call.span], parent) == call
+    }
 
     child = tree.spans[id]
     start = max(child.start, parent.start)
@@ -116,6 +150,7 @@ fn divide(parent: Piece, calls: [Piece]) -> List<Step> {
   proved require is_in_order_of_ends(calls)
   claim covers_backward(result, parent.start, parent.end)
   claim every step in result { is_part_of(parent, calls, step) }
+  claim every step in result { follows_calls(parent, calls, step) }
 
   var steps = List<Step>(), now: Time = parent.end
   for at, call in reverse calls {
@@ -123,6 +158,10 @@ fn divide(parent: Piece, calls: [Piece]) -> List<Step> {
     invariant parent.start <= now and covers_backward(steps, now, parent.end)
     invariant now <= parent.end and every step in steps { is_part_of(parent, calls, step) }
     invariant every i in at..calls.size { calls[i].end > now }
+    invariant every step in steps { follows_calls(parent, calls, step) }
+    invariant every tick in parent.start..now {
+      call_at(calls, parent.end, tick) == call_at(calls[..at], now, tick)
+    }
 
     if call.end > now { continue }
     if call.end < now { steps.push(own_time(parent.span, call.end, now)) }
