@@ -1,7 +1,7 @@
 // Adds up each operation's time on the critical paths of many requests.
-import ./critical_path { total_length }
+import ./critical_path { Piece, total_length }
 import ./span { Operation }
-import ./tree { Tree }
+import ./tree { is_complete, Tree }
 
 // One request can last as long as an Int can count, so the sums are wider.
 pub data Share { time: i128 = 0, requests: Size = 0 }
@@ -11,14 +11,37 @@ pub type Tally {
   pub readonly total: i128 = 0,     // the sum of the counted requests' durations
   pub readonly requests: Size = 0,  // how many were counted
   pub readonly skipped: Size = 0,   // how many weren't, because their trees aren't complete
-  only: Operation?,
+  pub readonly only: Operation?,
 }
   claim @shares.values().sum(share => share.time) == @total
 
 // With `only`, the tally ignores requests whose root is any other operation.
-pub fn Tally.new(take only: Operation?) -> Tally { Tally { only } }
+pub fn Tally.new(take only: Operation?) -> Tally {
+  claim result.only == only and result.shares.is_empty()
+  claim result.total == 0 and result.requests == 0 and result.skipped == 0
+
+  Tally { only }
+}
 
 pub fn Tally.add(edit self, tree: Tree) {
+  // A request that the filter lets through is counted if it's complete, and otherwise skipped.
+  spec is_wanted = passes_filter(tree, old @only)
+  spec is_counted = is_wanted and is_complete(tree)
+  claim @only == old @only
+  claim @requests == old @requests + Int(is_counted)
+  claim @skipped == old @skipped + Int(is_wanted and not is_counted)
+
+  // Only a counted request adds any time, and each piece's goes to its own span's operation.
+  claim if not is_counted { @total == old @total and identical(@shares, old @shares) }
+  claim if is_counted {
+    root = tree.spans[tree.roots()[0]]
+    @total == old @total + (root.end - root.start)
+  }
+
+  claim if is_counted and critical_path.find(tree) returns path {
+    adds_path(old @shares, @shares, tree, path)
+  }
+
   if not @may_cover(tree) { return }
 
   // A tree with a hole in it would put a missing span's time on its parent.
@@ -42,11 +65,20 @@ fn Tally.count(edit self, tree: Tree) {
     @total == old @total + (root.end - root.start) and @requests == old @requests + 1
   }
 
+  claim if succeeds and critical_path.find(tree) returns path {
+    adds_path(old @shares, @shares, tree, path)
+  }
+
   duration = tree.root().duration()
+  spec before = @shares
   var blamed = Set<Operation>()
   path = critical_path.find(tree)
   for at, piece in path {
     invariant @shares.values().sum(each => each.time) == @total + total_length(path[..at])
+    invariant adds_path(before, @shares, tree, path[..at])
+    invariant every operation: Operation {
+      blamed.has(operation) == (time_of(operation, tree, path[..at]) > 0)
+    }
 
     operation = tree.spans[piece.span].operation
     edit share = @shares.get_or_insert(operation, Share {})
@@ -68,4 +100,41 @@ pub fn Tally.largest(self, count: Size) -> List<Operation> {
   })
 
   positions.first_items(count).map(position => copy @shares.key_at(position))
+}
+
+// With a filter, a root has to be that operation, unless no root has arrived.
+spec fn passes_filter(tree: Tree, only: Operation?) -> Bool {
+  only is none
+    or (every _, span in tree.spans { span.parent is not none })
+    or any _, span in tree.spans { span.parent is none and span.operation == only }
+}
+
+// Each operation gains its time on the path, and one request if it has any.
+spec fn adds_path(
+  before: Map<Operation, Share>,
+  after: Map<Operation, Share>,
+  tree: Tree,
+  path: [Piece],
+) -> Bool {
+  every operation: Operation {
+    time = time_of(operation, tree, path)
+    earlier = before.get(operation) else Share {}
+    if time == 0 {
+      after.get(operation) == before.get(operation)
+    } else {
+      after.get(operation) is some(share)
+        and share.time == earlier.time + time
+        and share.requests == earlier.requests + 1
+    }
+  }
+}
+
+spec fn time_of(operation: Operation, tree: Tree, path: [Piece]) -> Int {
+  claim result >= 0
+
+  path.sum(piece => if tree.spans.get(piece.span)?.operation == operation {
+    piece.end - piece.start
+  } else {
+    0
+  })
 }

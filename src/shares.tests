@@ -34,6 +34,11 @@ test "a filter counts one root's requests, and those that may be its are skipped
   expect (all.requests, all.skipped, all.total) == (2, 3, 50)
 }
 
+test "a conflicting trace is skipped, even with one root" {
+  tally = tally_of([[sample(1, none, 0, 10), sample(2, 1, 0, 5), sample(2, 1, 0, 6)]])
+  expect (tally.requests, tally.skipped, tally.total) == (0, 1, 0) and tally.shares.is_empty()
+}
+
 test "the shares add up to the requests' durations" (traces: List<List<Sketch>>) {
   tally = tally_of(traces.map(sketches => rooted(sketches)))
   expect tally.total == 10 * traces.size
