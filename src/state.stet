@@ -45,6 +45,26 @@ pub fn new(limits: Limits) -> SharedState<State> {
 // Returns false if the span's trace has been dropped, now or earlier. That isn't a failure, since
 // a failure would undo the dropping.
 pub fn State.add(edit self, trace_id: Name, span: Span) -> Bool {
+  // A trace that's kept has just the spans that it had, and this one if it's this one's trace.
+  claim every id: Name, other: Span {
+    if @traces.has(id) {
+      is_new = id == trace_id and other == span and not (old self).dropped.has(trace_id)
+      @holds(id, other) == ((old self).holds(id, other) or is_new)
+    }
+  }
+
+  // A dropped trace's late span is refused, and a repeat is accepted. Neither drops anything.
+  spec is_late = (old self).dropped.has(trace_id)
+  claim if is_late { not result and identical(self, old self) }
+
+  // Below the limits, a span is accepted and nothing is dropped.
+  claim if not is_late and ((old self).holds(trace_id, span) or (old self).has_room_in(trace_id)) {
+    result and every id: Name {
+      @traces.has(id) == ((old self).traces.has(id) or id == trace_id)
+        and @dropped.has(id) == (old self).dropped.has(id)
+    }
+  }
+
   if @dropped.has(trace_id) { return false }
   edit spans = @traces.get_or_insert(trace_id, Trace {}).spans
   if spans.has(span) { return true }
@@ -59,13 +79,24 @@ pub fn State.add(edit self, trace_id: Name, span: Span) -> Bool {
 
   @quietest_first.remove(trace_id)
   @quietest_first.push_back(trace_id)
-  while @span_count > @limits.spans or @traces.size() > @limits.traces { @drop_quietest() }
+  spec full = self
+  while @span_count > @limits.spans or @traces.size() > @limits.traces {
+    invariant only_drops(full, self)
+    invariant identical(self, full)
+      or full.span_count > full.limits.spans
+      or full.traces.size() > full.limits.traces
+
+    @drop_quietest()
+  }
+
   true
 }
 
 // This is for when memory runs out before the limits are reached. It forgets old ids too, or they
 // would take over the room that their traces left.
 pub fn State.free_memory(edit self) {
+  claim only_drops(old self, self)
+
   @drop_quietest()
   @keep_dropped_ids(max(@traces.size(), @limits.dropped_ids / 100))
 }
@@ -89,11 +120,50 @@ fn State.keep_dropped_ids(edit self, count: Int) {
 
 // Returns the spans in no particular order.
 pub fn State.spans_of(self, trace_id: Name) -> List<Span> fails Refusal {
+  claim succeeds == (@traces.has(trace_id) and not @dropped.has(trace_id))
+  claim if succeeds {
+    every span in result { @holds(trace_id, span) }
+  }
+
+  claim if succeeds {
+    every span: Span {
+      if @holds(trace_id, span) { result.has(span) }
+    }
+  }
+
   if @dropped.has(trace_id) { fail Refusal.dropped }
   found = @traces.get(trace_id) else fail Refusal.unknown_trace
   found.spans.keys()
 }
 
-pub fn State.trace_ids(self) -> List<Name> { @traces.keys() }
+pub fn State.trace_ids(self) -> List<Name> {
+  claim every id in result { @traces.has(id) }
+  claim every id: Name {
+    if @traces.has(id) { result.has(id) }
+  }
+
+  claim result.all_distinct(id => id)
+
+  @traces.keys()
+}
 
 pub fn State.trace_count(self) -> Size { @traces.size() }
+
+spec fn State.holds(self, trace_id: Name, span: Span) -> Bool {
+  @traces.get(trace_id) is some(found) and found.spans.has(span)
+}
+
+// One more span of this trace would pass none of the limits.
+spec fn State.has_room_in(self, trace_id: Name) -> Bool {
+  size = if @traces.get(trace_id) is some(found) { found.spans.size() } else { 0 }
+  size < min(@limits.spans_per_trace, @limits.spans)
+    and @span_count < @limits.spans
+    and @traces.size() + Int(not @traces.has(trace_id)) <= @limits.traces
+}
+
+// Whole traces may be gone, but no other has changed.
+spec fn only_drops(before: State, after: State) -> Bool {
+  every id: Name {
+    not after.traces.has(id) or identical(after.traces.get(id), before.traces.get(id))
+  }
+}

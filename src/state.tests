@@ -1,4 +1,5 @@
 import ./samples { Few, sample }
+import ./span { Operation }
 
 const small = Limits { spans: 5, traces: 3, spans_per_trace: 3, dropped_ids: 2 }
 
@@ -18,6 +19,21 @@ test "a trace that's too large is dropped whole, but a repeat doesn't count" {
   expect not state.add("a", numbered(3))
   expect state.spans_of("a") fails :dropped
   expect state.span_count == 0
+}
+
+test "a span that differs from a kept one in any field isn't a repeat" {
+  first = sample(1, 5, 4, 9)
+  second = each(
+    Span { ..first, id: 2 },
+    Span { ..first, parent: none },
+    Span { ..first, start: 3 },
+    Span { ..first, end: 8 },
+    Span { ..first, operation: Operation { service: "other", name: "work" } },
+    Span { ..first, operation: Operation { service: "app", name: "other" } },
+  )
+  var state = State { limits: small }
+  for span in each([first, second, first], [second, first, second]) { expect state.add("a", span) }
+  expect Set.of(state.spans_of("a")) == Set.of([first, second]) and state.span_count == 2
 }
 
 test "the limits hold, and a kept trace has all its spans" (arrivals: List<(Few, Few)>) {
