@@ -67,3 +67,54 @@ test "freeing memory doesn't pile up dropped ids" {
 
   expect state.trace_ids() == ["t9"] and state.dropped.keys() == ["t7", "t8"]
 }
+
+// A slow model of which traces are kept. Both lists have the quietest or oldest first.
+data Model { kept: List<(Name, Set<Span>)> = [], dropped: List<Name> = [] }
+
+fn Model.add(edit self, limits: Limits, trace_id: Name, span: Span) -> Bool {
+  if @dropped.has(trace_id) { return false }
+  var spans = Set<Span>()
+  if @kept.find_where(trace => trace.0 == trace_id) is some(at) {
+    if @kept[at].1.has(span) { return true }
+    spans = @kept.remove(at).1
+  }
+
+  spans.add(span)
+  fits = spans.size <= limits.spans_per_trace and spans.size <= limits.spans
+  if fits { @kept.push((trace_id, spans)) } else { @dropped.push(trace_id) }
+  while @kept.size > limits.traces or @kept.sum(trace => trace.1.size) > limits.spans {
+    @dropped.push(@kept.remove(0).0)
+  }
+
+  @dropped = copy @dropped.last_items(limits.dropped_ids)
+  fits
+}
+
+test "the store drops just the traces that the model does" (
+  arrivals: List<(Few, Few)>,
+  spare: Few,
+) {
+  limits = Limits { ..small, spans: 2 + spare }
+  var state = State { limits }, model = Model {}
+  for (trace_number, number) in arrivals {
+    trace_id: Name = "t{trace_number % 6}"
+    span = sample(1, none, number % 4, 9)
+    expect state.add(trace_id, span) == model.add(limits, trace_id, span)
+
+    expect state.trace_ids().sorted() == model.kept.map(trace => copy trace.0).sorted()
+    for (id, spans) in model.kept { expect Set.of(state.spans_of(id)) == spans }
+    expect state.dropped.keys() == model.dropped
+  }
+}
+
+test "a repeat doesn't save a quiet trace" {
+  var state = State { limits: small }
+  for trace_id in ["a", "b", "c", "a", "d"] { expect state.add(trace_id, numbered(0)) }
+  expect state.trace_ids().sorted() == ["b", "c", "d"]
+}
+
+test "a trace is dropped whole to make room for one span" {
+  var state = State { limits: Limits { spans: 4, traces: 9 } }
+  for number, trace_id in ["a", "a", "b", "c", "c"] { expect state.add(trace_id, numbered(number)) }
+  expect state.trace_ids().sorted() == ["b", "c"] and state.span_count == 3
+}
