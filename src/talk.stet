@@ -77,7 +77,7 @@ fn load_tree(trace_id: Name) -> Tree {
 // A report reads every trace, so running many at once would only slow the senders down.
 fn report_shares(root: Operation?) -> Text {
   reply = slots.run_when_free("shares", () => 1, 30s, () => {
-    tally = tally_traces(root)
+    tally = tally_traces(shared_state.read(Shared, state => state.trace_ids()), root)
     cores.compute(() => replies.shares_reply(tally)) else fail Refusal.busy
   })
 
@@ -85,9 +85,19 @@ fn report_shares(root: Operation?) -> Text {
 }
 
 // Other connections run between one trace and the next, and may drop some that are still to come.
-fn tally_traces(root: Operation?) -> Tally {
+fn tally_traces(trace_ids: [Name], root: Operation?) -> Tally {
+  // Each trace is looked up in turn, and each one that's still there goes into the tally.
+  claim before load_tree(trace_id) { trace_ids.get(load_tree.calls.size) == trace_id }
+  claim if succeeds { load_tree.calls.size == trace_ids.size }
+  claim before Tally.add(_, tree) { last load_tree returned loaded and identical(loaded, tree) }
+  claim if succeeds {
+    after load_tree(_) returned _ { Tally.add called }
+  }
+
   var tally = Tally(root)
-  for trace_id in shared_state.read(Shared, state => state.trace_ids()) {
+  for at, trace_id in trace_ids {
+    invariant load_tree.calls.size == at
+
     if not tasks.yield_now() { fail Refusal.busy }
     tree = load_tree(trace_id) catch :dropped | :unknown_trace { continue }
     tally.add(tree)

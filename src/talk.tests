@@ -1,0 +1,53 @@
+import ./samples { sample }
+import ./state { Limits }
+
+// It keeps three traces, and remembers one dropped id.
+with Shared = state.new(Limits { spans: 9, traces: 3, dropped_ids: 1 })
+
+test "a report goes on past traces that were dropped or forgotten" {
+  for number, trace_id in ["forgotten", "dropped", "a", "b", "c"] {
+    collect(trace_id, sample(1, none, 0, 1 << number))
+  }
+
+  expect load_tree("forgotten") fails :unknown_trace
+  expect load_tree("dropped") fails :dropped
+  tally = tally_traces(["a", "dropped", "b", "forgotten", "c"], none)
+  expect (tally.requests, tally.skipped, tally.total) == (3, 0, 4 + 8 + 16)
+}
+
+test "a report that runs beside senders counts the traces that stay" {
+  for number, trace_id in ["a", "b", "c"] { collect(trace_id, sample(1, none, 0, 1 << number)) }
+  (reply, _, _) = simulate(
+    only: [],
+    () => tasks.all(
+      () => report_shares(none),
+      () => collect("d", sample(2, 1, 0, 9)),
+      () => collect("e", sample(2, 1, 0, 9)),
+    ),
+  )
+
+  // Each sender starts a trace with no root, which pushes out first "a" and then "b". Nothing
+  // pushes out "c", whose time is 4.
+  expect [
+    "OK 1 requests=3 skipped=0 total=7",
+    "OK 1 requests=2 skipped=0 total=6",
+    "OK 1 requests=2 skipped=0 total=5",
+    "OK 1 requests=1 skipped=0 total=4",
+    "OK 1 requests=2 skipped=1 total=6",
+    "OK 1 requests=1 skipped=1 total=4",
+    "OK 1 requests=1 skipped=2 total=4",
+  ].has(reply.lines()[0])
+}
+
+test "a report that waits 30 seconds for its turn is refused" {
+  _ = tasks.all(
+    () => slots.run_when_free("shares", () => 1, 1s, () => tasks.sleep(40s)),
+    () => {
+      _ = tasks.sleep(1s)
+      began = Clock.monotonic()
+      expect report_shares(none) fails :busy
+      expect 30s <= Clock.monotonic() - began < 31s
+      expect report_shares(none) == "OK 0 requests=0 skipped=0 total=0\n"
+    },
+  )
+}
