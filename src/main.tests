@@ -1,6 +1,6 @@
 // These tests run the real main on a simulated network and clock.
 import tasks
-import server/scenarios { checkpoint, send_sigterm, write_bytes }
+import server/scenarios { checkpoint, run_command, send_sigterm, write_bytes }
 
 fn with_server(scenario: fn()) {
   scenarios.run(main, settings: ["--listen", "127.0.0.1:8090", "--max-traces", "3"], scenario)
@@ -119,6 +119,28 @@ test "a dropped trace's late root isn't taken for a whole request" with scenario
     expect send("reader", "PATH t\n") == "ERR dropped\n"
     expect send("reader", "SHARES\n")
       == "OK 1 requests=3 skipped=0 total=27\n100.0% 27 3 web home\n"
+  })
+}
+
+test "--max-spans limits all the traces, and each one" with scenarios {
+  scenarios.run(main, settings: ["--listen", "127.0.0.1:8090", "--max-spans", "7"], () => {
+    report("t", checkout)
+    report("u", checkout[..1])
+    expect send("reader", "TREE t\n").starts_with("OK 6 complete\n")
+
+    report("u", checkout[1..2])
+    expect send("reader", "TREE t\n") == "ERR dropped\n"
+
+    report("u", checkout[2..] + ["1 a 0 1 db query"])
+    expect send("reader", "TREE u\n").starts_with("OK 7 complete\n")
+    expect send("db", "SPAN u 2 a 1 2 db query\n") == "ERR dropped\n"
+  })
+}
+
+test "a limit of zero is a bad option" with scenarios {
+  scenarios.run(main, autostart: false, () => {
+    flag = each("--max-spans", "--max-traces")
+    expect run_command("--listen 127.0.0.1:8090 {flag} 0").exit_code == 2
   })
 }
 

@@ -10,12 +10,15 @@ import server/listener { Connection }
 const max_spans = 10_000
 
 fn main() {
-  with_server("1G", () => {
+  with_server("1G", [], () => {
     check_deepest_trace()
     check_widest_trace()
   })
 
-  with_server("64M", check_short_of_memory)
+  with_server("1G", [], () => check_span_limit(1_000_000))
+  with_server("1G", ["--max-spans", "1010000"], () => check_span_limit(1_010_000))
+  with_server("1G", [], check_trace_limits)
+  with_server("64M", [], check_short_of_memory)
 }
 
 // A hundred services each send a part of one chain.
@@ -45,6 +48,35 @@ fn check_widest_trace() {
   expect_summary("SPAN wide ffff 1 0 1 app one too many", "ERR dropped")
 }
 
+// Exactly this many spans are kept, and one more pushes out the oldest trace.
+fn check_span_limit(limit: Size) {
+  traces = limit / max_spans
+  for trace in 0..traces {
+    report(List.filled_by(max_spans, i => {
+      "{trace} {(i + 1).to_radix(16)} {if i == 0 { "-" } else { "1" }} 0 10 app call"
+    }))
+  }
+
+  expect_summary("SHARES", "OK 1 requests={traces} skipped=0 total={traces * 10}")
+  expect_summary("SPAN last 1 - 0 10 app call", "OK")
+  expect_summary("PATH 0", "ERR dropped")
+  expect_summary("PATH 1", "OK 1 complete total=10")
+}
+
+// The latest 100,000 traces are kept, and the ids of the 100,000 before them.
+fn check_trace_limits() {
+  for batch in 0..20 {
+    report(List.filled_by(10_000, i => "{batch * 10_000 + i} 1 - 0 10 app call"))
+  }
+
+  expect_summary("SPAN last 1 - 0 10 app call", "OK")
+  expect_summary("PATH 0", "ERR unknown_trace")
+  expect_summary("PATH 1", "ERR dropped")
+  expect_summary("PATH 100000", "ERR dropped")
+  expect_summary("PATH 100001", "OK 1 complete total=10")
+  expect_summary("SHARES", "OK 1 requests=100000 skipped=0 total=1000000")
+}
+
 // This sends more than fits, so traces are dropped while the reader is adding them up.
 fn check_short_of_memory() {
   _ = tasks.all(
@@ -69,9 +101,9 @@ fn check_short_of_memory() {
 
 fn port() -> net.Port { settings.port("PORT") else panic("PORT isn't set") }
 
-fn with_server(memory: Setting, run_checks: fn()) {
+fn with_server(memory: Setting, flags: [Text], run_checks: fn()) {
   program = Env.get("PROGRAM") else panic("PROGRAM isn't set")
-  command = exec.any_program(program, ["--listen", "127.0.0.1:{port()}"])
+  command = exec.any_program(program, ["--listen", "127.0.0.1:{port()}"] + flags)
   start = exec.Start {
     output: :pipe,
     error: :inherit,
