@@ -1,6 +1,6 @@
 // These tests run the real main on a simulated network and clock.
 import tasks
-import server/scenarios { checkpoint, run_command, send_sigterm, write_bytes }
+import server/scenarios { checkpoint, close, run_command, send_sigterm, wait, write_bytes }
 
 fn with_server(scenario: fn()) {
   scenarios.run(main, settings: ["--listen", "127.0.0.1:8090", "--max-traces", "3"], scenario)
@@ -169,6 +169,41 @@ test "a line that isn't a command closes the connection" with scenarios {
     reply = write_bytes("a", "HELO there\nSPAN t 1 - 0 9 web home\n", 1s)
     expect reply.bytes() == "ERR unknown_command\n"
     expect reply.is_closed()
+  })
+}
+
+test "a blank line closes the connection too" with scenarios {
+  with_server(() => {
+    reply = write_bytes("a", "\nSPAN t 1 - 0 9 web home\n", 1s)
+    expect reply.bytes() == "ERR unknown_command\n" and reply.is_closed()
+    expect send("reader", "TREE t\n") == "ERR unknown_trace\n"
+  })
+}
+
+test "a line can have 1,024 bytes, and no more" with scenarios {
+  with_server(() => {
+    expect send("a", "{"SPAN t 1 - 0 9 web home".pad_end(1_024)}\n") == "OK\n"
+    expect send("a", "{"SPAN t 2 1 0 9 db query".pad_end(1_025)}\n") == "ERR line_too_long\n"
+    expect send("reader", "TREE t\n") == "OK 1 complete\n0 1 - 0 9 web home\n"
+  })
+}
+
+test "a span counts only once its whole line has come" with scenarios {
+  with_server(() => {
+    expect send("slow", "SPAN t 1 - 0 9 web ho") == ""
+    expect send("cut-off", "SPAN t 2 1 0 9 db que") == ""
+    close("cut-off")
+    expect send("slow", "me\r\n") == "OK\n"
+    expect send("reader", "TREE t\n") == "OK 1 complete\n0 1 - 0 9 web home\n"
+  })
+}
+
+test "a connection is closed after ten silent minutes" with scenarios {
+  with_server(() => {
+    expect send("a", "SPAN t 1 - 0 9 web home\n") == "OK\n"
+    wait(595s, jumps: 5)
+    expect not write_bytes("a", "", 1s).is_closed()
+    expect write_bytes("a", "", 10s).is_closed()
   })
 }
 

@@ -10,6 +10,32 @@ test "a root has no parent, and ids and times use their whole range" {
   expect parse("SPAN t ffffffffffffffff - 0 9223372036854775807 a b") == :span("t", root)
 }
 
+test "a span's numbers are read as they were written" (
+  id: SpanId,
+  parent: SpanId?,
+  a: Time,
+  b: Time,
+) {
+  span = Span {
+    id,
+    parent,
+    start: min(a, b),
+    end: max(a, b),
+    operation: Operation { service: "Web", name: "Get" },
+  }
+
+  parent_word = parent.map(number => number.to_radix(16)) else "-"
+  expect parse("SPAN 0T {id.to_radix(16)} {parent_word} {span.start} {span.end} Web Get")
+    == :span("0T", span)
+}
+
+test "a name can have 256 bytes" {
+  name: Name = "é".repeat(128)
+  expect parse("PATH {name}") == :path(name)
+  expect parse("SHARES {name} {name}") == :shares(Operation { service: name, name })
+  expect parse("PATH {name}x") fails :bad_name
+}
+
 expect parse("") fails :unknown_command
 expect parse("span t 1 - 0 9 a b") fails :unknown_command
 expect parse(each("SPAN", "SPAN t 1 - 0 9", "SPAN t 1 - 0 9 a")) fails :bad_arguments
