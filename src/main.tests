@@ -1,6 +1,9 @@
 // These tests run the real main on a simulated network and clock.
+import random
 import tasks
 import server/scenarios { checkpoint, close, run_command, send_sigterm, wait, write_bytes }
+import ./samples { rooted, Sketch, tangled }
+import ./span { Span }
 
 fn with_server(scenario: fn()) {
   scenarios.run(main, settings: ["--listen", "127.0.0.1:8090", "--max-traces", "3"], scenario)
@@ -64,6 +67,59 @@ test "a reader gets the chain that a request waited for" with scenarios {
 
     report("u", checkout.reversed())
     expect send("reader", "PATH u\nTREE u\n") == send("reader", "PATH t\nTREE t\n")
+  })
+}
+
+fn span_words(span: Span) -> Text {
+  parent = span.parent.map(id => id.to_radix(16)) else "-"
+  "{span.id.to_radix(16)} {parent} {span.start} {span.end} {span.operation}"
+}
+
+test "order and repeats don't change what a reader gets" (sketches: List<Sketch>, seed: u64)
+    with scenarios {
+  with_server(() => {
+    spans = tangled(sketches).map(span => span_words(span))
+    var shuffled = spans + spans[..spans.size / 2], rng = random.new(seed)
+    rng.shuffle(edit shuffled)
+    report("t", spans)
+    report("u", shuffled)
+    expect send("reader", "TREE u\nPATH u\n") == send("reader", "TREE t\nPATH t\n")
+  })
+}
+
+// Returns the words of each line of a listing, apart from its first.
+fn columns(reply: Str) -> List<List<Text>> {
+  reply.lines()[1..].map(line => line.words().map(word => copy word))
+}
+
+fn number(word: Str) -> Int { word.to_int() else panic("{word} isn't a number") }
+
+test "the paths that a reader gets add up to the shares" (first: List<Sketch>, second: List<Sketch>)
+    with scenarios {
+  with_server(() => {
+    var times = Map<Text, Int>(), requests = Map<Text, Int>()
+    for trace_id, spans in [rooted(first), rooted(second)] {
+      report("{trace_id}", spans.map(span => span_words(span)))
+      var now = spans[0].start, blamed = Set<Text>()
+      for words in columns(send("reader", "PATH {trace_id}\n")) {
+        [start, end, length, id, _, name] = words else panic("a piece has six columns")
+        expect number(start) == now and number(length) == number(end) - now
+        expect spans.any(span => span.id.to_radix(16) == id and span.operation.name == name)
+        now = number(end)
+        times.get_or_insert(name, 0) += number(length)
+        if blamed.add(name) { requests.increment(name) }
+      }
+
+      expect now == spans[0].end
+    }
+
+    // The two roots last 20 microseconds in all, so each microsecond is 5%.
+    lines = times.keys().sorted_by(name => (-times[name], name[..])).map(name => {
+      "{times[name] * 5}.0% {times[name]} {requests[name]} app {name}\n"
+    })
+
+    expect send("reader", "SHARES\n")
+      == "OK {lines.size} requests=2 skipped=0 total=20\n{lines.join("")}"
   })
 }
 
