@@ -92,6 +92,17 @@ fn Tally.count(edit self, tree: Tree) {
 
 // Returns at most `count` operations, from the largest share down, and by name in a tie.
 pub fn Tally.largest(self, count: Size) -> List<Operation> {
+  claim result.size == min(count, @shares.size) and result.all_distinct(operation => operation)
+  claim every operation in result { @shares.has(operation) }
+  claim every j in 0..result.size {
+    every i in 0..j { @shares[result[i]].time >= @shares[result[j]].time }
+  }
+
+  // No operation is left out for a smaller one.
+  claim every operation, share in @shares {
+    result.has(operation) or every listed in result { @shares[listed].time >= share.time }
+  }
+
   // Sorting positions saves copying every name.
   var positions = List.filled_by(@shares.size, position => position)
   positions.sort_by(position => {
@@ -99,7 +110,24 @@ pub fn Tally.largest(self, count: Size) -> List<Operation> {
     (-@shares.value_at(position).time, operation.service[..], operation.name[..])
   })
 
-  positions.first_items(count).map(position => copy @shares.key_at(position))
+  prove positions.size == @shares.size and positions.all_distinct(position => position)
+  prove every position in positions { 0 <= position < @shares.size }
+  prove every position in 0..@shares.size { positions.has(position) }
+  prove every j in 0..positions.size {
+    every i in 0..j {
+      @shares.value_at(positions[i]).time >= @shares.value_at(positions[j]).time
+    }
+  }
+
+  var operations = List<Operation>()
+  for at, position in positions.first_items(count) {
+    invariant operations.size == at
+    invariant every i in 0..at { operations[i] == @shares.key_at(positions[i]) }
+
+    operations.push(@shares.key_at(position))
+  }
+
+  operations
 }
 
 // With a filter, a root has to be that operation, unless no root has arrived.
