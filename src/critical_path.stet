@@ -7,7 +7,9 @@ import ./blame {
 }
 import ./refusal { Refusal }
 import ./span { Span, SpanId, Time }
-import ./tree { ancestor, child_descends_from_root, descends_from_root, Distance, Tree }
+import ./tree {
+  ancestor, child_descends_from_root, depth_is_limited, descends_from_root, Distance, Tree,
+}
 
 // A stretch of time that belongs to one span.
 pub data Piece { span: SpanId, start: Time, end: Time } where start < end
@@ -20,6 +22,7 @@ data Step { piece: Piece, is_settled: Bool }
 // Returns the pieces from the earliest to the latest.
 pub fn find(tree: Tree) -> List<Piece> fails Refusal {
   claim succeeds == (tree.roots().size == 1)
+  claim terminates  // That holds even if senders link their spans in a cycle.
 
   // The pieces add up to exactly the root's duration, with no gap and no overlap.
   claim if succeeds {
@@ -65,7 +68,13 @@ pub fn find(tree: Tree) -> List<Piece> fails Refusal {
   proof child_descends_from_root(tree, root.id)
   proof whole_is_right(tree, root, whole)
   var pending: List<Step> = [Step { piece: whole, is_settled: false }], path = List<Piece>()
+  spec var descents = 0  // how far down the walk has gone since it last settled a piece
   while pending.pop() is some(step) {
+    invariant 0 <= descents <= tree.spans.size
+    invariant if pending.last() is some(next) and not next.is_settled {
+      ancestor(tree, next.piece.span, descents) is not none
+    }
+
     invariant covers(path, root.start, path.last()?.end else root.start)
     invariant covers_backward(pending, path.last()?.end else root.start, root.end)
     invariant every piece in path { is_inside_ancestors(tree, piece) }
@@ -79,10 +88,14 @@ pub fn find(tree: Tree) -> List<Piece> fails Refusal {
     invariant every later in pending { descends_from_root(tree, later.piece.span) }
     invariant every piece in path { hides_no_call(tree, piece) }
     invariant every later in pending { not later.is_settled or hides_no_call(tree, later.piece) }
+    decreases (root.end - (path.last()?.end else root.start), tree.spans.size - descents)
 
     if step.is_settled {
       path.push(step.piece)
+      spec descents = 0
     } else {
+      proof depth_is_limited(tree, step.piece.span, descents)
+      spec descents += 1
       calls = calls_during(tree, step.piece)
       steps = divide(step.piece, calls)
       prove every part in steps { is_right(tree, root, part) } by {

@@ -42,6 +42,8 @@ pub fn Tally.add(edit self, tree: Tree) {
     adds_path(old @shares, @shares, tree, path)
   }
 
+  claim terminates
+
   if not @may_cover(tree) { return }
 
   // A tree with a hole in it would put a missing span's time on its parent.

@@ -37,6 +37,7 @@ pub fn assemble(received: [Span]) -> Tree {
   // Of different spans with one id, the right one is used, and the tree shows that they differed.
   claim every span in received { is_used_over(result.spans[span.id], span) }
   claim result.has_conflict == any span in received { result.spans[span.id] != span }
+  claim terminates
 
   link(in_rank_order(received))
 }

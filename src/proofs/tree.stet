@@ -66,3 +66,65 @@ proof fn descendant_is_seen(tree: Tree, seen: [SpanId], id: SpanId, generations:
     descendant_is_seen(tree, seen, parent, generations - 1)
   }
 }
+
+// No span is met twice on the way up to a root.
+pub proof fn depth_is_limited(tree: Tree, id: SpanId, generations: Int) {
+  require descends_from_root(tree, id),
+    generations >= 0,
+    ancestor(tree, id, generations) is not none
+  claim generations < tree.spans.size
+
+  prove every distance: Distance {
+    if is_root_at(tree, id, distance) { generations < tree.spans.size }
+  } by {
+    depth = max(distance.generations, 0)
+    root_is_nearer(tree, id, depth, generations)
+    root_is_near(tree, id, depth)
+  }
+}
+
+proof fn root_is_near(tree: Tree, id: SpanId, depth: Int) {
+  require depth >= 0, is_root_at(tree, id, Distance { generations: depth })
+  claim depth < tree.spans.size
+
+  prove every n in 0..=depth {
+    ancestor(tree, id, n) is some(above) and tree.spans.has(above.id)
+  } by {
+    nearer_ancestor_exists(tree, id, depth, n)
+  }
+
+  prove every j in 0..=depth {
+    every i in 0..j { ancestor(tree, id, i)?.id != ancestor(tree, id, j)?.id }
+  } by {
+    root_is_nearer(tree, id, depth, i)
+    root_is_nearer(tree, id, depth, j)
+    if ancestor(tree, id, i) is some(lower)
+        and ancestor(tree, id, j) is some(upper)
+        and lower.id == upper.id {
+      root_is_nearer(tree, lower.id, depth - j, depth - i)
+    }
+  }
+
+  pigeonhole(range_list(0, depth + 1), n => ancestor(tree, id, n)?.id else id, tree.spans.keys())
+}
+
+proof fn nearer_ancestor_exists(tree: Tree, id: SpanId, depth: Int, generations: Int) {
+  require 0 <= generations <= depth, ancestor(tree, id, depth) is not none
+  claim ancestor(tree, id, generations) is some(above) and tree.spans.has(above.id)
+
+  if generations > 0 and tree.spans[id].parent is some(parent) {
+    nearer_ancestor_exists(tree, parent, depth - 1, generations - 1)
+  }
+}
+
+proof fn root_is_nearer(tree: Tree, id: SpanId, depth: Int, generations: Int) {
+  require depth >= 0, generations >= 0, is_root_at(tree, id, Distance { generations: depth })
+  claim if ancestor(tree, id, generations) is some(above) {
+    generations <= depth
+      and is_root_at(tree, above.id, Distance { generations: depth - generations })
+  }
+
+  if generations > 0 and tree.spans[id].parent is some(parent) {
+    root_is_nearer(tree, parent, depth - 1, generations - 1)
+  }
+}
