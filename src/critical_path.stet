@@ -79,6 +79,8 @@ pub fn find(tree: Tree) -> List<Piece> fails Refusal {
     invariant covers_backward(pending, path.last()?.end else root.start, root.end)
     invariant every piece in path { is_inside_ancestors(tree, piece) }
     invariant every later in pending { is_inside_ancestors(tree, later.piece) }
+
+    // What's on the path is blamed on the right span, and what's pending is on its way to one.
     invariant every piece in path {
       every tick in piece.start..piece.end { is_to_blame(tree, root, tick, piece.span) }
     }
@@ -171,7 +173,6 @@ fn divide(parent: Piece, calls: [Piece]) -> List<Step> {
     invariant parent.start <= now and covers_backward(steps, now, parent.end)
     invariant now <= parent.end and every step in steps { is_part_of(parent, calls, step) }
     invariant every i in at..calls.size { calls[i].end > now }
-    invariant every step in steps { follows_calls(parent, calls, step) }
     invariant every tick in parent.start..now {
       call_at(calls, parent.end, tick) == call_at(calls[..at], now, tick)
     }

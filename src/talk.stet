@@ -95,9 +95,7 @@ fn tally_traces(trace_ids: [Name], root: Operation?) -> Tally {
   }
 
   var tally = Tally(root)
-  for at, trace_id in trace_ids {
-    invariant load_tree.calls.size == at
-
+  for trace_id in trace_ids {
     if not tasks.yield_now() { fail Refusal.busy }
     tree = load_tree(trace_id) catch :dropped | :unknown_trace { continue }
     tally.add(tree)

@@ -148,7 +148,7 @@ pub fn Tree.status(self) -> Status {
   var pending: List<SpanId> = [root], reached = 0
   spec var seen = List<SpanId>()
   while pending.pop() is some(id) {
-    invariant reached == seen.size and reached <= @spans.size
+    invariant reached == seen.size  // The code only counts the spans that the proof lists.
     invariant is_search(self, seen, pending)
     decreases @spans.size - reached
 

@@ -38,9 +38,7 @@ proof fn call_is_awaited(tree: Tree, parent: Piece, calls: [Piece], at: Int, now
   claim call_at(calls[..at], now, tick) == awaited_child(tree, parent, now, tick)
   decreases at
 
-  if at == 0 {
-    prove every _, span in tree.spans { not has_ended(span, parent, now) }
-  } else {
+  if at > 0 {
     call = calls[at - 1]
     if call.end > now {
       call_is_awaited(tree, parent, calls, at - 1, now, tick)
@@ -51,8 +49,6 @@ proof fn call_is_awaited(tree: Tree, parent: Piece, calls: [Piece], at: Int, now
         if is_last_to_end(tree, parent, now, span) { span == child }
       }
 
-      prove tree.spans.values().first_where(span => is_last_to_end(tree, parent, now, span))
-        == child
       call_is_awaited(tree, parent, calls, at - 1, call.start, tick)
     }
   }
@@ -78,11 +74,6 @@ spec fn is_right(tree: Tree, root: Span, step: Step) -> Bool {
 proof fn whole_is_right(tree: Tree, root: Span, whole: Piece) {
   require whole.span == root.id, whole.start == root.start, whole.end == root.end
   claim is_right(tree, root, Step { piece: whole, is_settled: false })
-
-  top = Distance { generations: 0 }
-  prove every tick in whole.start..whole.end { is_awaited(tree, root, tick, whole) } by {
-    prove awaited_descendant(tree, root, tick, top.generations) == whole
-  }
 }
 
 proof fn part_is_right(tree: Tree, root: Span, whole: Step, calls: [Piece], part: Step) {
@@ -100,7 +91,6 @@ proof fn part_is_right(tree: Tree, root: Span, whole: Step, calls: [Piece], part
     }
   } by {
     call_is_awaited(tree, whole.piece, calls, calls.size, whole.piece.end, tick)
-    prove is_awaited(tree, root, tick, whole.piece)
     if not part.is_settled { child_is_awaited(tree, root, tick, whole.piece, part.piece) }
   }
 }

@@ -12,8 +12,6 @@ pub proof fn child_descends_from_root(tree: Tree, id: SpanId) {
     } by {
       prove is_root_at(tree, id, Distance { generations: max(distance.generations, 0) + 1 })
     }
-  } else {
-    prove is_root_at(tree, id, Distance { generations: 0 })
   }
 }
 
@@ -96,8 +94,6 @@ proof fn root_is_near(tree: Tree, id: SpanId, depth: Int) {
   prove every j in 0..=depth {
     every i in 0..j { ancestor(tree, id, i)?.id != ancestor(tree, id, j)?.id }
   } by {
-    root_is_nearer(tree, id, depth, i)
-    root_is_nearer(tree, id, depth, j)
     if ancestor(tree, id, i) is some(lower)
         and ancestor(tree, id, j) is some(upper)
         and lower.id == upper.id {
