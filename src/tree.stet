@@ -121,7 +121,13 @@ fn link(sorted: [Span]) -> Tree {
 
 pub fn Tree.children_of(self, parent: SpanId?) -> [SpanId] { @children.get(parent) else [] }
 
-pub fn Tree.roots(self) -> [SpanId] { @children_of(none) }
+pub fn Tree.roots(self) -> [SpanId] {
+  // Many claims call this, so it's tied to the spans themselves.
+  claim every id, span in @spans { result.has(id) == (span.parent is none) }
+  claim result.all_distinct(id => id) and every id in result { @spans.has(id) }
+
+  @children_of(none)
+}
 
 pub fn Tree.root(self) -> read Span fails Refusal {
   match @roots() {
@@ -133,6 +139,10 @@ pub fn Tree.root(self) -> read Span fails Refusal {
 
 // Returns the ids that some span names as its parent, but that haven't arrived.
 pub fn Tree.missing_parents(self) -> List<SpanId> {
+  claim every _, span in @spans {
+    if span.parent is some(parent) { result.has(parent) == not @spans.has(parent) }
+  }
+
   @children.keys().filter_map(parent => parent).filter(id => not @spans.has(id)).sorted()
 }
 
