@@ -34,6 +34,16 @@ test "a filter counts one root's requests, and those that may be its are skipped
   expect (all.requests, all.skipped, all.total) == (2, 3, 50)
 }
 
+test "equal shares are in order of service, and then of operation" {
+  other_service = Operation { service: "api", name: "z" }
+  tally = tally_of([
+    [sample(1, none, 0, 5, "b")],
+    [sample(1, none, 0, 5, "a")],
+    [Span { ..sample(1, none, 0, 5), operation: other_service }],
+  ])
+  expect tally.largest(9) == [other_service, named("a"), named("b")]
+}
+
 test "a conflicting trace is skipped, even with one root" {
   tally = tally_of([[sample(1, none, 0, 10), sample(2, 1, 0, 5), sample(2, 1, 0, 6)]])
   expect (tally.requests, tally.skipped, tally.total) == (0, 1, 0) and tally.shares.is_empty()
