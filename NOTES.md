@@ -15,13 +15,15 @@
 
 ## Other rules
 - Of different spans with one id, the one that ends last is used. A tie goes to the greater start, then parent, service and operation. Every version counts toward the limits.
-- Of children that end together, one that really ended then is blamed before one that was trimmed (or else the one that overran least), then the longer, then the higher id.
+- Of children that end together, one that really ended then is blamed before one that was trimmed (or else the one that overran least), then the longer once trimmed, then the higher id.
 - A child that takes no time is never on a path, and a root that takes none has an empty path.
 - A trace with several roots has no path. A partial one with one root has the path of the spans that descend from it.
 - `TREE` lists the roots, then the missing parents, then any cycles. Siblings are in order of start, then id.
 - Names and trace ids are compared byte for byte, but a run of whitespace in an operation is one space. Span ids are numbers, so `0A` is `a`.
 - A filtered `SHARES` counts a trace with no root as skipped, since it may turn out to match.
 - `SHARES` covers the traces that were there when it began, each as it is when the report reaches it, and leaves out any that were dropped meanwhile. Reports run one at a time, and one that waits 30 seconds for its turn gets `ERR busy`.
-- Each percentage is rounded to a tenth, so they may not add up to 100. The times are exact.
+- Each percentage is rounded to a tenth, so they may not add up to 100. The times are exact, and equal ones are listed by service and then operation.
 - The last 100,000 dropped ids are remembered, or as few as 1,000 when memory is short. A span for a forgotten one starts a new trace.
+- A repeat doesn't put off its trace's turn to be dropped.
+- A line may end in CR LF. One that's cut off by the end of its connection is ignored.
 - A connection that's silent for ten minutes is closed. So is one that sends a line that isn't a command, even a blank one.

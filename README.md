@@ -58,10 +58,36 @@ The walk starts at the root's end. A span was waiting for the child that ended l
 The server keeps 1,000,000 spans (`--max-spans`) in 100,000 traces (`--max-traces`), which takes about 260 MB with ordinary names. Past that, or when memory is short, it drops the traces that have gone longest without a new span. It also drops any trace of over 10,000 spans. A trace is dropped whole, and its later spans and readers get `ERR dropped`.
 
 ## What's proved
-- A tree has a path exactly when it has one root. The pieces run from the root's start to its end with no gap or overlap, and add up to its duration.
-- A span is blamed only for time when it and all of its ancestors were running. Work that starts at or after its parent's end is never blamed, and nor is anything below it.
-- A span is never blamed for the last microsecond of one of its children.
-- The same spans, in any order, give an identical tree. It has a span for every id that was received, each under the parent that it names, and no span that wasn't received.
-- The operations' times add up to the durations of the requests that were counted.
+**Keeping spans**
+- Adding a span changes no kept trace, except that its own gains that span. Only a span that matches in every field is taken for a repeat. Making room removes whole traces or nothing.
+- While the store's counts are under its limits, a span is accepted and nothing is dropped. A span is refused if its trace is remembered as dropped.
+- Reading a trace gives exactly the spans that are kept for it.
 
-Those are about the functions that build a tree, a path and a tally, whenever they return. The rest is only tested: that they do return; exactly which child is blamed, and that orphans aren't (both against a slow model); that repeats change nothing; statuses; which requests are counted, and which operation gets each piece's time; keeping and dropping traces; and reading requests and writing replies. The ranges of ids, times and names are checked as each line is read.
+**Trees**
+- The same spans, in any order and with any repeats, give an identical tree. It has a span for every id that was received, each under the parent that it names, and no span that wasn't received. A place is held for each parent that hasn't come.
+- Of different spans with one id, the one that NOTES.md names is used.
+- A tree is `conflicting` exactly when different spans share an id. Otherwise it's `complete` exactly when it has one root and every span descends from it.
+
+**Paths**
+- A tree has a path exactly when it has one root. The pieces run from the root's start to its end with no gap or overlap, and add up to its duration.
+- Each microsecond is blamed on the span that the walk above and the tie rules in NOTES.md name. src/blame.stet states those rules, apart from the code.
+- A blamed span descends from the root, and is blamed only for time when it and all of its ancestors were running. Work that starts at or after its parent's end is never blamed, and nor is anything below it.
+- A span is never blamed for the last microsecond of one of its children.
+
+**Shares**
+- A request that passes the filter is counted if it's complete, and skipped if it isn't. No other request is either.
+- Each piece of a counted request's path adds its time to its own span's operation, and the request counts once for each operation on its path. The operations' times add up to the counted requests' durations.
+- The operations that are chosen for listing are the largest, in order.
+- A report that finishes has looked up every trace on its list, and passed each one that it found to the tally.
+
+Building a tree, finding its status or its path, and adding it to a tally never loop forever, even if spans form a cycle.
+
+### Where the proofs stop
+Each is about one function, in the calls that return, so none rules out a panic, running out of memory or being slow. Apart from a report's loop over its traces, the code that joins those functions to each other and to a connection isn't proved.
+
+These are only tested:
+- **The whole server.** Generated spans go in through a simulated connection, and the tests check that order and repeats don't change the replies, that a `PATH` covers its root, and that the paths add up to `SHARES`. Other tests have senders and a report at work together.
+- **Limits.** The store's count of spans, which traces are dropped, how long their ids are remembered, and that a span is kept when others make room for it are compared with a slow model. The flags are tested through `main`, and the default limits and running short of memory on the built program.
+- **Requests and replies.** That's parsing, the order and depths of a `TREE`, percentages, the `others` line, the order of equal shares, where one piece of a span's time ends and its next begins, and the timeouts.
+
+The ranges of ids, times and names are checked at run time, as each line is read. No test covers the `ERR busy` that's sent when there are too many connections, when memory is short with no trace left to drop, or when a shutdown interrupts a report.
