@@ -29,7 +29,7 @@ pub fn handle_connection(edit connection: listener.Connection) {
       continue
     }
 
-    reply = respond(protocol.parse(line)) catch refusal {
+    reply = respond(edit connection, protocol.parse(line)) catch Refusal(refusal) {
       connection.send("ERR {refusal.name}\n")
 
       // The client may be speaking another protocol, so its later lines mustn't run as commands.
@@ -41,7 +41,7 @@ pub fn handle_connection(edit connection: listener.Connection) {
   }
 }
 
-fn respond(request: Request) -> Text {
+fn respond(edit connection: listener.Connection, request: Request) -> Text {
   match request {
     :span(trace_id, span) => {
       collect(trace_id, span)
@@ -49,7 +49,10 @@ fn respond(request: Request) -> Text {
     }
     :tree(trace_id) => replies.tree_reply(load_tree(trace_id))
     :path(trace_id) => replies.path_reply(load_tree(trace_id))
-    :shares(root) => report_shares(root)
+    :shares(root) => {
+      connection.flush()  // Earlier replies mustn't wait for this one.
+      report_shares(root)
+    }
   }
 }
 
