@@ -19,6 +19,7 @@ fn main() {
   with_server("1G", ["--max-spans", "1010000"], () => check_span_limit(1_010_000))
   with_server("1G", [], check_trace_limits)
   with_server("64M", [], check_short_of_memory)
+  with_server("64M", [], check_report_of_many_names)
 }
 
 // A hundred services each send a part of one chain.
@@ -97,6 +98,19 @@ fn check_short_of_memory() {
 
   expect_summary("PATH {99_999.zero_pad(256)}", "OK 1 complete total=9")
   if not ask("SHARES").starts_with("OK 1 ") { panic("a full server can't report") }
+}
+
+// This sends more than fits, from a service that puts ids in its operations' names.
+fn check_report_of_many_names() {
+  for batch in 0..20 {
+    report(List.filled_by(10_000, i => {
+      (trace, call) = (batch * 500 + i / 20, i % 20)
+      place = if call == 0 { "- 0 100" } else { "1 {call} {call + 1}" }
+      "{trace} {(call + 1).to_radix(16)} {place} users GET /users/{trace}/items/{call}"
+    }))
+  }
+
+  if not ask("SHARES").starts_with("OK 1001 ") { panic("a full server can't report") }
 }
 
 fn port() -> net.Port { settings.port("PORT") else panic("PORT isn't set") }
