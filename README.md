@@ -55,7 +55,9 @@ A refusal is `ERR` and a word. That's `line_too_long` for a line over 1,024 byte
 The walk starts at the root's end. A span was waiting for the child that ended last, and before that for the last child to have ended by the time that one began. The time in between is its own. Each of those children is divided in the same way. A child is first trimmed to fit inside its parent, so one that starts at or after its parent's end is left out.
 
 ## Limits
-The server keeps 1,000,000 spans (`--max-spans`) in 100,000 traces (`--max-traces`), which takes about 260 MB with ordinary names. Past that, or when memory is short, it drops the traces that have gone longest without a new span. It also drops any trace of over 10,000 spans. A trace is dropped whole, and its later spans and readers get `ERR dropped`.
+The server keeps 1,000,000 spans (`--max-spans`) in 100,000 traces (`--max-traces`), as long as they fit in their share of its memory. Past that, it drops the traces that have gone longest without a new span. It also drops any trace that has over 10,000 spans, or wouldn't fit by itself. A trace is dropped whole, and its later spans and readers get `ERR dropped`.
+
+The memory limit is `STET_MEMORY`, as in `STET_MEMORY=2G`, or else the container's or the machine's. Reading spans takes memory too, so they get 5 MB of 64 MB, 58 MB of 256 MB, and 288 MB of 1 GB. A span counts as 256 bytes plus its names, so with ordinary names the default limits need about 1.2 GB.
 
 ## What's proved
 **Keeping spans**

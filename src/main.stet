@@ -4,8 +4,10 @@
 
 import cli
 import net
+import runtime
 import tasks
 import server/listener
+import ./memory
 import ./state { Limits, Quota, Shared }
 import ./talk
 
@@ -18,7 +20,10 @@ data Options is cli.Cli {
 // The exit code is 2 for a bad option, and 1 for any other failure.
 fn main() {
   Options { listen: address, max_spans, max_traces } = cli.read<Options>("critical-path")
-  with Shared = state.new(Limits { spans: max_spans, traces: max_traces }) {
+  var limits = Limits { spans: max_spans, traces: max_traces }
+  if runtime.read(:memory_limit) is some(bytes) { limits = memory.fit(limits, bytes) }
+
+  with Shared = state.new(limits) {
     has_listened = listener.serve(
       address.host,
       address.port,

@@ -6,7 +6,9 @@ pub type Time = Int where it >= 0
 // Tracing formats reserve 0 to mean "no span".
 pub type SpanId = u64 where it != 0
 
-pub type Name = Text where 1 <= it.size <= 256
+pub const max_name_size = 256
+
+pub type Name = Text where 1 <= it.size <= max_name_size
 
 pub data Operation { service: Name, name: Name }
 pub Operation is Ordered

@@ -3,6 +3,7 @@
 // A trace is kept or dropped as a whole. Keeping only the spans that fit would make its tree depend
 // on their order, and blame parents for their lost children.
 import shared_state { KeyQueue, SharedState, Table, Visitor }
+import ./memory { empty_trace_bytes, span_bytes }
 import ./refusal { Refusal }
 import ./span { Name, Span }
 
@@ -13,17 +14,19 @@ pub type Quota = Int where it >= 1
 pub data Limits {
   spans: Quota,
   traces: Quota,
+  bytes: Quota = Int.max_value(),  // as memory.stet estimates them
   spans_per_trace: Quota = 10_000,
   dropped_ids: Quota = 100_000,
 }
 
 // A trace is just a set of spans, so it has no record of their order or of repeats.
-type Trace { spans: Table<Span, ()> = Table() }
+type Trace { spans: Table<Span, ()> = Table(), bytes: Size = 0 }
 
 pub type State {
   limits: Limits,
   traces: Table<Name, Trace> = Table(),
   span_count: Size = 0,
+  bytes: Size = 0,
   quietest_first: KeyQueue<Name> = KeyQueue(),
 
   // Without these, a dropped trace's late root would look like a complete request.
@@ -58,7 +61,8 @@ pub fn State.add(edit self, trace_id: Name, span: Span) -> Bool {
   claim if is_late { not result and identical(self, old self) }
 
   // Below the limits, a span is accepted and nothing is dropped.
-  claim if not is_late and ((old self).holds(trace_id, span) or (old self).has_room_in(trace_id)) {
+  spec fits = (old self).holds(trace_id, span) or (old self).has_room_for(trace_id, span)
+  claim if not is_late and fits {
     result and every id: Name {
       @traces.has(id) == ((old self).traces.has(id) or id == trace_id)
         and @dropped.has(id) == (old self).dropped.has(id)
@@ -66,13 +70,15 @@ pub fn State.add(edit self, trace_id: Name, span: Span) -> Bool {
   }
 
   if @dropped.has(trace_id) { return false }
-  edit spans = @traces.get_or_insert(trace_id, Trace {}).spans
-  if spans.has(span) { return true }
+  edit kept = @traces.get_or_insert(trace_id, Trace {})
+  if kept.spans.has(span) { return true }
 
-  spans.put(span, ())
-  trace_size = spans.size()
+  bytes = span_bytes(span) + if kept.spans.is_empty() { empty_trace_bytes(trace_id) } else { 0 }
+  kept.spans.put(span, ())
+  kept.bytes += bytes
   @span_count += 1
-  if trace_size > min(@limits.spans_per_trace, @limits.spans) {
+  @bytes += bytes
+  if kept.spans.size() > min(@limits.spans_per_trace, @limits.spans) or kept.bytes > @limits.bytes {
     @drop_trace(trace_id)
     return false
   }
@@ -80,16 +86,18 @@ pub fn State.add(edit self, trace_id: Name, span: Span) -> Bool {
   @quietest_first.remove(trace_id)
   @quietest_first.push_back(trace_id)
   spec full = self
-  while @span_count > @limits.spans or @traces.size() > @limits.traces {
+  while @is_over_limits() {
     invariant only_drops(full, self)
-    invariant identical(self, full)
-      or full.span_count > full.limits.spans
-      or full.traces.size() > full.limits.traces
+    invariant identical(self, full) or full.is_over_limits()
 
     @drop_quietest()
   }
 
   true
+}
+
+fn State.is_over_limits(self) -> Bool {
+  @span_count > @limits.spans or @traces.size() > @limits.traces or @bytes > @limits.bytes
 }
 
 // This is for when memory runs out before the limits are reached. It forgets old ids too, or they
@@ -108,6 +116,7 @@ fn State.drop_quietest(edit self) {
 
 fn State.drop_trace(edit self, trace_id: Name) {
   @span_count -= @traces.at(trace_id).spans.size()
+  @bytes -= @traces.at(trace_id).bytes
   @traces.remove(trace_id)
   @quietest_first.remove(trace_id)
   @dropped.push_back(trace_id)
@@ -153,10 +162,12 @@ spec fn State.holds(self, trace_id: Name, span: Span) -> Bool {
   @traces.get(trace_id) is some(found) and found.spans.has(span)
 }
 
-// One more span of this trace would pass none of the limits.
-spec fn State.has_room_in(self, trace_id: Name) -> Bool {
+// Adding this span would pass none of the limits.
+spec fn State.has_room_for(self, trace_id: Name, span: Span) -> Bool {
   size = if @traces.get(trace_id) is some(found) { found.spans.size() } else { 0 }
+  bytes = span_bytes(span) + if size == 0 { empty_trace_bytes(trace_id) } else { 0 }
   size < min(@limits.spans_per_trace, @limits.spans)
+    and max(@bytes, @traces.get(trace_id)?.bytes else 0) + bytes <= @limits.bytes
     and @span_count < @limits.spans
     and @traces.size() + Int(not @traces.has(trace_id)) <= @limits.traces
 }

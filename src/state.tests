@@ -71,6 +71,10 @@ test "freeing memory doesn't pile up dropped ids" {
 // A slow model of which traces are kept. Both lists have the quietest or oldest first.
 data Model { kept: List<(Name, Set<Span>)> = [], dropped: List<Name> = [] }
 
+fn weigh(trace_id: Name, spans: Set<Span>) -> Int {
+  empty_trace_bytes(trace_id) + spans.keys().sum(span => span_bytes(span))
+}
+
 fn Model.add(edit self, limits: Limits, trace_id: Name, span: Span) -> Bool {
   if @dropped.has(trace_id) { return false }
   var spans = Set<Span>()
@@ -80,9 +84,13 @@ fn Model.add(edit self, limits: Limits, trace_id: Name, span: Span) -> Bool {
   }
 
   spans.add(span)
-  fits = spans.size <= limits.spans_per_trace and spans.size <= limits.spans
+  fits = spans.size <= limits.spans_per_trace
+    and spans.size <= limits.spans
+    and weigh(trace_id, spans) <= limits.bytes
   if fits { @kept.push((trace_id, spans)) } else { @dropped.push(trace_id) }
-  while @kept.size > limits.traces or @kept.sum(trace => trace.1.size) > limits.spans {
+  while @kept.size > limits.traces
+      or @kept.sum(trace => trace.1.size) > limits.spans
+      or @kept.sum(((id, kept)) => weigh(id, kept)) > limits.bytes {
     @dropped.push(@kept.remove(0).0)
   }
 
@@ -94,7 +102,19 @@ test "the store drops just the traces that the model does" (
   arrivals: List<(Few, Few)>,
   spare: Few,
 ) {
-  limits = Limits { ..small, spans: 2 + spare }
+  expect_same_as_model(Limits { ..small, spans: 2 + spare }, arrivals)
+}
+
+test "the limit on bytes agrees with the model" (
+  arrivals: List<(Few, Few)>,
+  traces: Few,
+  spans: Few,
+) {
+  exact = (1 + traces % 3) * empty_trace_bytes("t0") + spans * span_bytes(numbered(0))
+  expect_same_as_model(Limits { ..small, bytes: exact - each(0, 1) }, arrivals)
+}
+
+fn expect_same_as_model(limits: Limits, arrivals: [(Few, Few)]) {
   var state = State { limits }, model = Model {}
   for (trace_number, number) in arrivals {
     trace_id: Name = "t{trace_number % 6}"

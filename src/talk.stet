@@ -15,7 +15,6 @@ import ./state { Shared }
 import ./tree { assemble, Tree }
 
 const max_line_size = 1_024
-const max_bytes_per_id = 320  // the longest Name, with its overhead
 
 pub const options: listener.Options = listener.Options { idle_timeout: 10m, shutdown_timeout: 4s }
 
@@ -63,12 +62,11 @@ fn collect(trace_id: Name, span: Span) {
 }
 
 // Nothing else removes traces, so just refusing spans when memory is short would leave the server
-// full forever. This also leaves room for a report, which copies every trace's id.
+// full forever.
 fn make_room() {
   loop {
-    trace_count = shared_state.read(Shared, state => state.trace_count())
-    if config.has_memory_for_growth(trace_count * max_bytes_per_id) { return }
-    if trace_count == 0 { fail Refusal.busy }
+    if config.has_memory_for_growth() { return }
+    if shared_state.read(Shared, state => state.trace_count()) == 0 { fail Refusal.busy }
     shared_state.change(Shared, (state, _) => state.free_memory())
   }
 }

@@ -1,0 +1,34 @@
+// Divides the process's memory between the spans that are kept and the work of reading them.
+//
+// The sizes are estimates, which were measured on the built program. test/run.stet checks that they
+// leave enough room.
+import ./span { max_name_size, Name, Span }
+import ./state { Limits }
+
+const span_overhead = 256
+const max_span_bytes = span_overhead + 2 * max_name_size
+const max_dropped_id_bytes = 1_000
+
+// Answering for one trace can take this many times its size. The most is for a path, which needs
+// the tree, up to two lines for each span, and those lines again as a reply.
+const reading_factor = 5
+
+pub fn span_bytes(span: Span) -> Size {
+  span_overhead + span.operation.service.size + span.operation.name.size
+}
+
+// The store's tables hold several copies of a trace's id.
+pub fn empty_trace_bytes(trace_id: Name) -> Size { 448 + 4 * trace_id.size }
+
+// Lowers the limits so that a full store can still be read. The runtime stops readers once 75% of
+// the memory is in use, so traces and their readers get 60%, and dropped ids get 10%.
+pub fn fit(limits: Limits, memory: Int) -> Limits {
+  room = memory / 5 * 3
+
+  // A report can take as much as the store, if every span has its own operation. Beside those two
+  // there's room to read the largest trace, which in a small store is all of it.
+  largest_reading = reading_factor * limits.spans_per_trace * max_span_bytes
+  bytes = max((room - largest_reading) / 2, room / (2 + reading_factor))
+  dropped_ids = min(limits.dropped_ids, memory / 10 / max_dropped_id_bytes)
+  Limits { ..limits, bytes, dropped_ids }
+}
