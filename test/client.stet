@@ -1,0 +1,64 @@
+// Starts the built server for the scripts, and talks to it. The program's path is in PROGRAM, and a
+// free port is in PORT.
+import exec
+import net
+import settings
+import unix
+import server/listener { Connection }
+
+fn port() -> net.Port { settings.port("PORT") else panic("PORT isn't set") }
+
+pub fn with_server(memory: Setting, flags: [Text], run_checks: fn()) {
+  program = Env.get("PROGRAM") else panic("PROGRAM isn't set")
+  command = exec.any_program(program, ["--listen", "127.0.0.1:{port()}"] + flags)
+  start = exec.Start {
+    output: :pipe,
+    error: :inherit,
+    settings: [exec.EnvVar { name: "STET_MEMORY", value: memory }],
+  }
+
+  :started(server) = exec.start(command, start) else panic("the server didn't start")
+  if Exec.stream(server, :output)?.next() is none { panic("the server didn't start") }
+
+  run_checks()
+
+  // On Windows, :term is a kill.
+  stopped = exec.stop(server, :term, 10s)
+  if stopped is not :exited(0) and Process.system() is not :windows {
+    panic("the server didn't stop cleanly")
+  }
+}
+
+fn with_connection<R: Owned>(talk: fn(edit Connection) -> R fails listener.EndReason) -> R {
+  socket = net.connect("127.0.0.1", port()) catch _ { panic("can't connect") }
+  var connection = listener.wrap_outgoing(socket.id(), 60s)
+  talk(edit connection) catch _ { panic("the server ended a connection") }
+}
+
+pub fn report(spans: [Text]) {
+  with_connection(connection => {
+    connection.send(spans.map(span => "SPAN {span}\n").join(""))
+    for _ in spans {
+      if connection.read_line(1_024) != "OK" { panic("a span was refused") }
+    }
+  })
+}
+
+// Reads the whole reply, and returns its first line.
+pub fn ask(request: Str) -> Text {
+  with_connection(connection => {
+    connection.send("{request}\n")
+    summary = connection.read_line(1_024).utf8_lossy()
+    if summary.words().list() is ["OK", word, ..] {
+      count = word.to_int() else panic("a listing has no count")
+      for _ in 0..count { _ = connection.read_line(1_024) }
+    }
+
+    summary
+  })
+}
+
+pub fn expect_summary(request: Str, expected: Str) {
+  summary = ask(request)
+  if summary != expected { panic("{request} gave {summary}, and not {expected}") }
+}
