@@ -1,9 +1,21 @@
+import runtime
 import server/scenarios { wait, write_bytes }
 import ./samples { sample }
 import ./state { Limits }
 
 // It keeps three traces, and remembers one dropped id.
 with Shared = state.new(Limits { spans: 9, traces: 3, dropped_ids: 1 })
+
+test "a repeat pushes out nothing when memory is short" {
+  for trace_id in ["a", "b", "c"] { collect(trace_id, sample(1, none, 0, 9)) }
+  runtime.simulate_memory_shortage(true)
+  collect("c", sample(1, none, 0, 9))
+  expect kept_ids() == Set.of(["a", "b", "c"])
+}
+
+fn kept_ids() -> Set<Name> {
+  Set.of(shared_state.read(Shared, state => state.trace_ids()))
+}
 
 test "a report goes on past traces that were dropped or forgotten" {
   for number, trace_id in ["forgotten", "dropped", "a", "b", "c"] {
