@@ -24,6 +24,7 @@
 - `SHARES` covers the traces that were there when it began, each as it is when the report reaches it, and leaves out any that were dropped meanwhile. Reports run one at a time, and one that waits 30 seconds for its turn gets `ERR busy`.
 - Each percentage is rounded to a tenth, so they may not add up to 100. The times are exact, and equal ones are listed by service and then operation.
 - The last 100,000 dropped ids are remembered, or about 100 for each MB of a memory limit under 1 GB. A span for a forgotten one starts a new trace.
+- If memory runs short before any limit is reached, each new span gets `ERR busy` and pushes out one trace, and as few as a hundredth of the dropped ids are remembered. A repeat or a late span never pushes out anything.
 - A repeat doesn't put off its trace's turn to be dropped.
 - A line may end in CR LF. One that's cut off by the end of its connection is ignored.
 - A connection that's silent for ten minutes is closed. So is one that sends a line that isn't a command, even a blank one.

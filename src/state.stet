@@ -156,7 +156,11 @@ pub fn State.trace_ids(self) -> List<Name> {
   @traces.keys()
 }
 
-pub fn State.trace_count(self) -> Size { @traces.size() }
+// Returns false for a repeat, and for a dropped trace's late span.
+pub fn State.is_new(self, trace_id: Name, span: Span) -> Bool {
+  if @traces.get(trace_id) is some(kept) { return not kept.spans.has(span) }
+  not @dropped.has(trace_id)
+}
 
 spec fn State.holds(self, trace_id: Name, span: Span) -> Bool {
   @traces.get(trace_id) is some(found) and found.spans.has(span)

@@ -56,19 +56,16 @@ fn respond(edit connection: listener.Connection, request: Request) -> Text {
 }
 
 fn collect(trace_id: Name, span: Span) {
-  make_room()
+  // The store's limits leave room, so this is a last resort. Only refusing could leave the server
+  // full forever, and dropping until there's room could empty it without freeing any.
+  if not config.has_memory_for_growth()
+      and shared_state.read(Shared, state => state.is_new(trace_id, span)) {
+    shared_state.change(Shared, (state, _) => state.free_memory())
+    fail Refusal.busy
+  }
+
   is_kept = shared_state.change(Shared, (state, _) => state.add(trace_id, span))
   if not is_kept { fail Refusal.dropped }
-}
-
-// Nothing else removes traces, so just refusing spans when memory is short would leave the server
-// full forever.
-fn make_room() {
-  loop {
-    if config.has_memory_for_growth() { return }
-    if shared_state.read(Shared, state => state.trace_count()) == 0 { fail Refusal.busy }
-    shared_state.change(Shared, (state, _) => state.free_memory())
-  }
 }
 
 fn load_tree(trace_id: Name) -> Tree {
