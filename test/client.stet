@@ -29,10 +29,21 @@ pub fn with_server(memory: Setting, flags: [Text], run_checks: fn()) {
   }
 }
 
+fn connect() -> net.Conn {
+  net.connect("127.0.0.1", port()) catch _ { panic("can't connect") }
+}
+
 fn with_connection<R: Owned>(talk: fn(edit Connection) -> R fails listener.EndReason) -> R {
-  socket = net.connect("127.0.0.1", port()) catch _ { panic("can't connect") }
+  socket = connect()
   var connection = listener.wrap_outgoing(socket.id(), 60s)
   talk(edit connection) catch _ { panic("the server ended a connection") }
+}
+
+// Sends a request, and returns its connection without reading the reply.
+pub fn ask_and_stall(request: Str) -> net.Conn {
+  socket = connect()
+  _ = Net.write(socket, "{request}\n")
+  socket
 }
 
 pub fn report(spans: [Text]) {

@@ -1,10 +1,12 @@
 // Checks the built server when it's short of memory, which a simulation can't show.
+import net
 import tasks
-import ./client { ask, expect_summary, report, with_server }
+import ./client { ask, ask_and_stall, expect_summary, report, with_server }
 
 fn main() {
   with_server("64M", [], check_short_of_memory)
   with_server("64M", [], check_report_of_many_names)
+  with_server("96M", [], check_stalled_readers)
   check_full_servers("16M", 1_000)
   check_full_servers("64M", 5_000)
   check_full_servers("96M", 10_000)
@@ -43,6 +45,17 @@ fn check_report_of_many_names() {
   }
 
   if not ask("SHARES").starts_with("OK 1001 ") { panic("a full server can't report") }
+}
+
+// The replies that these readers leave unread would fill the memory.
+fn check_stalled_readers() {
+  trace = overfill(1, 256, 10_000)
+  var stalled = List<net.Conn>()
+  for _ in 0..10 {
+    stalled.push(ask_and_stall("TREE {trace}"))
+    expect_summary("PATH {trace}", "OK 19999 complete total=100000")
+    expect_summary("SHARES", "OK 1001 requests=1 skipped=0 total=100000")
+  }
 }
 
 // Whatever fills the memory, every kind of read still works.
