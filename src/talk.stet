@@ -41,6 +41,13 @@ pub fn handle_connection(edit connection: listener.Connection) {
 }
 
 fn respond(edit connection: listener.Connection, request: Request) -> Text {
+  // Unread replies may be holding the memory, so no trace is read until some has been reserved.
+  claim before load_tree(_) { listener.Connection.reserve_memory returned _ }
+
+  // Earlier replies are sent before a request waits for that, or for its turn.
+  claim before listener.Connection.reserve_memory(_, _) { listener.Connection.flush returned _ }
+  claim before report_shares() { listener.Connection.flush returned _ }
+
   match request {
     :span(trace_id, span) => {
       collect(trace_id, span)
