@@ -27,4 +27,5 @@
 - If memory runs short before any limit is reached, each new span gets `ERR busy` and pushes out one trace, and as few as a hundredth of the dropped ids are remembered. A repeat or a late span never pushes out anything.
 - A repeat doesn't put off its trace's turn to be dropped.
 - A line may end in CR LF. One that's cut off by the end of its connection is ignored.
-- A connection that's silent for ten minutes is closed. So is one that sends a line that isn't a command, even a blank one.
+- A connection that's silent for ten minutes is closed. So is one that sends a line that isn't a command, even a blank one, or that reads none of a blocked reply for 20 seconds.
+- A read waits up to 30 seconds for memory that other readers are holding. Then it gets `ERR busy`, and its connection is closed. A client that has closed its sending side doesn't get to wait.

@@ -9,9 +9,12 @@ const span_overhead = 256
 const max_span_bytes = span_overhead + 2 * max_name_size
 const max_dropped_id_bytes = 1_000
 
-// Answering for one trace can take this many times its size. The most is for a path, which needs
-// the tree, up to two lines for each span, and those lines again as a reply.
-const reading_factor = 5
+// Assembling a trace can take this many times its size.
+pub const assembly_factor = 3
+
+// Answering for one can take more. The most is for a path, which needs the tree, up to two lines
+// for each span, and those lines again as a reply.
+pub const reading_factor = 5
 
 pub fn span_bytes(span: Span) -> Size {
   span_overhead + span.operation.service.size + span.operation.name.size

@@ -53,6 +53,9 @@ fn percent(part: i128, whole: i128) -> Text {
 // The first line says how many follow it, so that a client knows where the reply ends.
 fn listing(summary: Str, lines: [Text]) -> Text {
   var reply = "OK {lines.size} {summary}\n"
+
+  // Growing a large reply would copy it, which memory.stet leaves no room for.
+  reply.reserve(lines.sum(line => line.size + 1))
   for line in lines { reply.add("{line}\n") }
   reply
 }

@@ -3,7 +3,7 @@
 // A trace is kept or dropped as a whole. Keeping only the spans that fit would make its tree depend
 // on their order, and blame parents for their lost children.
 import shared_state { KeyQueue, SharedState, Table, Visitor }
-import ./memory { empty_trace_bytes, span_bytes }
+import ./memory { assembly_factor, empty_trace_bytes, reading_factor, span_bytes }
 import ./refusal { Refusal }
 import ./span { Name, Span }
 
@@ -154,6 +154,17 @@ pub fn State.trace_ids(self) -> List<Name> {
   claim result.all_distinct(id => id)
 
   @traces.keys()
+}
+
+pub fn State.bytes_to_read(self, trace_id: Name) -> Int {
+  reading_factor * (@traces.get(trace_id)?.bytes else 0)
+}
+
+// A report holds its tally, which can take as much as the store, and one trace at a time.
+pub fn State.bytes_to_report(self) -> Int {
+  var largest = 0
+  @traces.each((_, kept) => { largest = max(largest, kept.bytes) })
+  @bytes + assembly_factor * largest
 }
 
 // Returns false for a repeat, and for a dropped trace's late span.

@@ -16,7 +16,12 @@ import ./tree { assemble, Tree }
 
 const max_line_size = 1_024
 
-pub const options: listener.Options = listener.Options { idle_timeout: 10m, shutdown_timeout: 4s }
+// A request waits 30 seconds for memory, so an unread reply has to be given up sooner than that.
+pub const options: listener.Options = listener.Options {
+  idle_timeout: 10m,
+  write_timeout: 20s,
+  shutdown_timeout: 4s,
+}
 
 pub fn handle_connection(edit connection: listener.Connection) {
   loop {
@@ -53,11 +58,11 @@ fn respond(edit connection: listener.Connection, request: Request) -> Text {
       collect(trace_id, span)
       "OK\n"
     }
-    :tree(trace_id) => replies.tree_reply(load_tree(trace_id))
-    :path(trace_id) => replies.path_reply(load_tree(trace_id))
+    :tree(trace_id) => replies.tree_reply(reserve_and_load(edit connection, trace_id))
+    :path(trace_id) => replies.path_reply(reserve_and_load(edit connection, trace_id))
     :shares(root) => {
-      connection.flush()  // Earlier replies mustn't wait for this one.
-      report_shares(root)
+      connection.flush()
+      report_shares(root, bytes => connection.reserve_memory(bytes))
     }
   }
 }
@@ -75,13 +80,20 @@ fn collect(trace_id: Name, span: Span) {
   if not is_kept { fail Refusal.dropped }
 }
 
+fn reserve_and_load(edit connection: listener.Connection, trace_id: Name) -> Tree {
+  connection.flush()
+  connection.reserve_memory(shared_state.read(Shared, state => state.bytes_to_read(trace_id)))
+  load_tree(trace_id)
+}
+
 fn load_tree(trace_id: Name) -> Tree {
   assemble(shared_state.read(Shared, state => state.spans_of(trace_id)))
 }
 
 // A report reads every trace, so running many at once would only slow the senders down.
-fn report_shares(root: Operation?) -> Text {
+fn report_shares<E>(root: Operation?, reserve_memory: fn(Int) fails E) -> Text {
   reply = slots.run_when_free("shares", () => 1, 30s, () => {
+    reserve_memory(shared_state.read(Shared, state => state.bytes_to_report()))
     tally = tally_traces(shared_state.read(Shared, state => state.trace_ids()), root)
     cores.compute(() => replies.shares_reply(tally)) else fail Refusal.busy
   })

@@ -66,7 +66,7 @@ test "a report that runs beside senders counts the traces that stay" {
   (reply, _, _) = simulate(
     only: [],
     () => tasks.all(
-      () => report_shares(none),
+      () => report_shares(none, _ => {}),
       () => collect("d", sample(2, 1, 0, 9)),
       () => collect("e", sample(2, 1, 0, 9)),
     ),
@@ -91,9 +91,9 @@ test "a report that waits 30 seconds for its turn is refused" {
     () => {
       _ = tasks.sleep(1s)
       began = Clock.monotonic()
-      expect report_shares(none) fails :busy
+      expect report_shares(none, _ => {}) fails :busy
       expect 30s <= Clock.monotonic() - began < 31s
-      expect report_shares(none) == "OK 0 requests=0 skipped=0 total=0\n"
+      expect report_shares(none, _ => {}) == "OK 0 requests=0 skipped=0 total=0\n"
     },
   )
 }
