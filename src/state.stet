@@ -105,13 +105,14 @@ fn State.is_over_limits(self) -> Bool {
 pub fn State.free_memory(edit self) {
   claim only_drops(old self, self)
 
-  @drop_quietest()
+  if not @traces.is_empty() { @drop_quietest() }
   @keep_dropped_ids(max(@traces.size(), @limits.dropped_ids / 100))
 }
 
-// Drops the trace that has gone longest without a new span, if there are any traces.
+// Drops the trace that has gone longest without a new span.
 fn State.drop_quietest(edit self) {
-  if @quietest_first.first() is some(trace_id) { @drop_trace(trace_id) }
+  trace_id = @quietest_first.first() else panic("an empty store is within its limits")
+  @drop_trace(trace_id)
 }
 
 fn State.drop_trace(edit self, trace_id: Name) {
