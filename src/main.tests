@@ -263,6 +263,16 @@ test "a connection is closed after ten silent minutes" with scenarios {
   })
 }
 
+test "a reader that takes none of its reply for 20 seconds is cut off" with scenarios {
+  with_server(() => {
+    report("t", ["1 - 0 9 {"s".repeat(256)} {"o".repeat(256)}"])
+    pause = each(18s, 23s)
+    _ = write_bytes("a", "TREE t\n".repeat(1_000), 0s)
+    wait(pause)
+    expect write_bytes("a", "", 1s).is_closed() == (pause > 20s)
+  })
+}
+
 test "a shutdown doesn't wait for an idle client" with scenarios {
   with_server(() => {
     expect send("a", "SPAN t 1 - 0 9 web home\n") == "OK\n"

@@ -98,6 +98,11 @@ test "a report that waits 30 seconds for its turn is refused" {
   )
 }
 
+test "a report that's canceled partway, as by a shutdown, is refused" {
+  collect("a", sample(1, none, 0, 9))
+  expect tasks.limit_waits(1s, () => report_shares(none, _ => { _ = tasks.sleep(2s) })) fails :busy
+}
+
 // Work takes no time in a scene, so a sleep stands in for another reader's long report.
 fn serve_beside_slow_report() -> u8 {
   _ = tasks.all(

@@ -46,6 +46,12 @@ pub fn ask_and_stall(request: Str) -> net.Conn {
   socket
 }
 
+pub fn first_line(socket: net.Conn) -> Text {
+  var connection = listener.wrap_outgoing(socket.id(), 60s)
+  line = connection.read_line(1_024) catch _ { panic("the server ended a connection") }
+  line.utf8_lossy()
+}
+
 pub fn report(spans: [Text]) {
   with_connection(connection => {
     connection.send(spans.map(span => "SPAN {span}\n").join(""))

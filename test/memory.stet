@@ -1,12 +1,13 @@
 // Checks the built server when it's short of memory, which a simulation can't show.
 import net
 import tasks
-import ./client { ask, ask_and_stall, expect_summary, report, with_server }
+import ./client { ask, ask_and_stall, expect_summary, first_line, report, with_server }
 
 fn main() {
   with_server("64M", [], check_short_of_memory)
   with_server("64M", [], check_report_of_many_names)
   with_server("96M", [], check_stalled_readers)
+  with_server("16M", [], check_idle_connections)
   check_full_servers("16M", 1_000)
   check_full_servers("64M", 5_000)
   check_full_servers("96M", 10_000)
@@ -56,6 +57,25 @@ fn check_stalled_readers() {
     expect_summary("PATH {trace}", "OK 19999 complete total=100000")
     expect_summary("SHARES", "OK 1001 requests=1 skipped=0 total=100000")
   }
+}
+
+// A connection that doesn't fit is told so, and the others' memory costs no traces.
+fn check_idle_connections() {
+  newest = overfill(16, 8, 1)
+  before = ask("SHARES")
+  var idle = List<net.Conn>()
+  loop {
+    socket = ask_and_stall("SPAN {newest} 1 - 0 100000 {newest} {newest}")
+    reply = first_line(socket)
+    if reply == "ERR busy" { break }
+    if reply != "OK" { panic("a repeat gave {reply}") }
+    idle.push(socket)
+  }
+
+  if idle.size < 400 { panic("only {idle.size} connections fit") }
+  idle.clear()
+  _ = tasks.sleep(1s)
+  expect_summary("SHARES", before)
 }
 
 // Whatever fills the memory, every kind of read still works.
