@@ -1,7 +1,7 @@
 // Divides the process's memory between the spans that are kept and the work of reading them.
 //
-// The sizes are estimates, which were measured on the built program. test/run.stet checks that they
-// leave enough room.
+// The sizes are estimates, which were measured on the built program. test/full.stet checks that
+// they leave enough room.
 import ./span { max_name_size, Name, Span }
 import ./state { Limits }
 

@@ -79,3 +79,21 @@ pub fn expect_summary(request: Str, expected: Str) {
   summary = ask(request)
   if summary != expected { panic("{request} gave {summary}, and not {expected}") }
 }
+
+// Sends more than the memory can hold, and returns the last trace's id. Each trace is a chain whose
+// spans all have their own names, which makes its path and its shares as large as they can be.
+pub fn overfill(megabytes: Int, name_size: Size, trace_size: Size) -> Text {
+  traces = (megabytes << 20).ceil_div((300 + 2 * name_size) * trace_size)
+  var spans = List<Text>()
+  for trace in 1..=traces {
+    for depth in 0..trace_size {
+      parent = if depth == 0 { "-" } else { depth.to_radix(16) }
+      place = "{(depth + 1).to_radix(16)} {parent} {depth} {100_000 - depth}"
+      name = (trace * trace_size + depth).zero_pad(name_size)
+      spans.push("{trace.zero_pad(name_size)} {place} {name} {name}")
+    }
+  }
+
+  for batch in spans.chunks(10_000) { report(batch) }
+  traces.zero_pad(name_size)
+}

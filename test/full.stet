@@ -1,0 +1,29 @@
+// Checks that the built server can still be read, whatever has filled its memory.
+import ./client { ask, expect_summary, overfill, with_server }
+
+fn main() {
+  check_full_servers("16M", 1_000)
+  check_full_servers("64M", 5_000)
+  check_full_servers("96M", 10_000)
+}
+
+fn check_full_servers(memory: Setting, largest_trace: Size) {
+  megabytes = memory.trim_suffix("M").to_int() else panic("{memory} isn't in megabytes")
+  for name_size in [8, 256] {
+    for trace_size in [1, 33, largest_trace] {
+      with_server(memory, [], () => check_full_server(megabytes, name_size, trace_size))
+    }
+  }
+}
+
+fn check_full_server(megabytes: Int, name_size: Size, trace_size: Size) {
+  newest = overfill(megabytes, name_size, trace_size)
+  expect_summary("TREE {newest}", "OK {trace_size} complete")
+  expect_summary("PATH {newest}", "OK {2 * trace_size - 1} complete total=100000")
+
+  summary = ask("SHARES")
+  requests = summary.cut('=').1?.cut(' ').0.to_int() else panic("SHARES gave {summary}")
+  if requests == 0 or not summary.ends_with(" skipped=0 total={requests * 100_000}") {
+    panic("SHARES gave {summary}")
+  }
+}
