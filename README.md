@@ -62,7 +62,7 @@ The memory limit is `STET_MEMORY`, as in `STET_MEMORY=2G`, or else the container
 ## What's proved
 **Keeping spans**
 - Adding a span changes no kept trace, except that its own gains that span. Only a span that matches in every field is taken for a repeat. Making room removes whole traces or nothing.
-- While the store's counts are under its limits, a span is accepted and nothing is dropped. A span is refused if its trace is remembered as dropped.
+- While the store's counts of spans, traces and bytes are under its limits, it accepts a span and drops nothing. A span is refused if its trace is remembered as dropped.
 - Reading a trace gives exactly the spans that are kept for it.
 
 **Trees**
@@ -82,14 +82,18 @@ The memory limit is `STET_MEMORY`, as in `STET_MEMORY=2G`, or else the container
 - The operations that are chosen for listing are the largest, in order.
 - A report that finishes has looked up every trace on its list, and passed each one that it found to the tally.
 
+**Connections**
+- A request reads no trace until it has reserved memory. It flushes earlier replies before it waits for that memory, or for a report's turn.
+
 Building a tree, finding its status or its path, and adding it to a tally never loop forever, even if spans form a cycle.
 
 ### Where the proofs stop
-Each is about one function, in the calls that return, so none rules out a panic, running out of memory or being slow. Apart from a report's loop over its traces, the code that joins those functions to each other and to a connection isn't proved.
+Each is about one function, in the calls that return, so none rules out a panic, running out of memory or being slow. Apart from what's listed above, the code that joins those functions to each other and to a connection isn't proved. So only tests show that a tree is built from all of a trace's kept spans, and that a report counts each trace just once.
 
 These are only tested:
 - **The whole server.** Generated spans go in through a simulated connection, and the tests check that order and repeats don't change the replies, that a `PATH` covers its root, and that the paths add up to `SHARES`. Other tests have senders and a report at work together.
-- **Limits.** The store's count of spans, which traces are dropped, how long their ids are remembered, and that a span is kept when others make room for it are compared with a slow model. The flags are tested through `main`, and the default limits and running short of memory on the built program.
+- **Limits.** The store's counts of spans and bytes, which traces are dropped, that their ids are remembered and for how long, and that a span is kept when others make room for it are compared with a slow model. The flags are tested through `main`, and the default limits on the built program.
+- **Memory.** The sizes in src/memory.stet, and so the amounts that are reserved, are estimates. The built program is tested full, and beside stalled readers and idle connections. If memory runs short anyway, a span is refused and a trace is dropped even below the limits, which is tested with a simulated shortage.
 - **Requests and replies.** That's parsing, the order and depths of a `TREE`, percentages, the `others` line, the order of equal shares, where one piece of a span's time ends and its next begins, and the timeouts.
 
-The ranges of ids, times and names are checked at run time, as each line is read. No test covers the `ERR busy` that's sent when there are too many connections, when memory is short with no trace left to drop, or when a shutdown interrupts a report.
+The ranges of ids, times and names are checked at run time, as each line is read. No test covers the `ERR busy` that's sent when a read gives up waiting for memory.
