@@ -1,24 +1,23 @@
 # Notes
 
 ## Open questions
-- **Was a parent waiting for a child that outlived it?** SPEC.md only lets off work that *starts* after its parent ends. A child that starts earlier and ends later may be a call that timed out, a skewed clock or a job that nobody awaited, and the spans don't say which. It's blamed up to its parent's end. So a job that's launched early and never awaited can take the blame from the calls beside it: under a root of 0-100, a job of 5-500 gets 95 and a query of 10-90 gets nothing. The alternative is never to blame such a child, which would hide calls that timed out.
-- **Should clock skew be corrected?** Times are taken as sent. If a call seems to end after the next one on the path began, by however little, the two count as parallel, and the earlier one's time goes to the parent: of calls of 0-51 and 50-100, the first gets nothing. The alternative is to blame it until the second began.
-- **When is a request finished?** Nothing marks its last span, so every answer is worked out from what has arrived. A missing parent shows, but a missing leaf can't, and its time goes to its parent until it comes.
-- **How late can a span be?** Dropped ids are remembered by count, and not for a time. Once one is forgotten, its late root looks like a `complete` request that called nothing, and `SHARES` counts it. The alternative is to refuse spans past some age, which needs clocks that agree with the server's.
-- **Is a report worth half of the room?** Spans get at most 30% of the memory, so that `SHARES` works even if every span has its own operation. The alternative is to keep about twice as many, and refuse a report that doesn't fit.
-- **Are all clients trusted?** There are no quotas. One sender can push out everyone's traces, and one reader can fill the queue for reports, which run even if it has hung up.
+None.
 
 ## Rules that must always hold
-1. The pieces of my request's critical path add up to exactly the root span's duration, with no gap and no overlap.
+1. The pieces of my request's critical path add up to exactly the root span's duration, with no gap and no overlap, whatever order the spans came in.
 2. Background work that starts after its parent ends is never blamed, and nor is anything that it calls.
 3. The order in which my spans arrive doesn't change the finished tree, and nor does sending one twice.
 4. A span is blamed only for time when it was running, and never for time in which a call of its own finished.
 5. A span that arrives before its parent is kept, and takes its place when the parent comes.
 6. The operations' shares add up to the total time of the requests that were counted.
+7. A call isn't lost from my path just because the next one overlaps it slightly: by at most 2,000 microseconds, and at most a quarter of its length once it's trimmed to fit its parent.
+8. A read that can't get memory tells me `ERR busy`, and never that my trace is unknown.
 
 ## Other rules
 - Of different spans with one id, the one that ends last is used. A tie goes to the greater start, then parent, service and operation. Every version counts toward the limits.
-- Of children that end together, one that really ended then is blamed before one that was trimmed (or else the one that overran least), then the longer once trimmed, then the higher id.
+- Of children that end together, one that really ended then is blamed before one that was trimmed (or else the one that overran least), then the longer once trimmed, then the higher id. A cut for a slight overlap counts as trimming, and a sibling that loses such a tie can still be cut at the winner's start, if that overlap is slight too.
+- A child that starts before its parent ends, and outlives it, can be blamed up to the parent's end, so that a call that timed out shows. So can a job that nobody awaited: under a root of 0-100, a job of 5-500 gets 95 and a query of 10-90 gets nothing.
+- Answers come from what has arrived. A missing parent shows, but a missing leaf can't, and its time goes to its parent until it comes.
 - A child that takes no time is never on a path, and a root that takes none has an empty path.
 - A trace with several roots has no path. A partial one with one root has the path of the spans that descend from it.
 - `TREE` lists the roots, then the missing parents, then any cycles. Siblings are in order of start, then id.
@@ -26,7 +25,9 @@
 - A filtered `SHARES` counts a trace with no root as skipped, since it may turn out to match.
 - `SHARES` covers the traces that were there when it began, each as it is when the report reaches it, and leaves out any that were dropped meanwhile. Reports run one at a time, and one that waits 30 seconds for its turn gets `ERR busy`.
 - Each percentage is rounded to a tenth, so they may not add up to 100. The times are exact, and equal ones are listed by service and then operation.
-- The last 100,000 dropped ids are remembered, or about 100 for each MB of a memory limit under 1 GB. A span for a forgotten one starts a new trace.
+- The last 100,000 dropped ids are remembered, or about 100 for each MB of a memory limit under 1 GB. No span is refused for its age, so one for a forgotten id starts a new trace, and a late root then counts as a `complete` request.
+- Spans get at most 30% of the memory, so that `SHARES` has room even if every span has its own operation.
+- Clients are trusted, and there are no quotas. One sender can push out everyone's traces, and one reader can fill the queue for reports, which may run after it has left.
 - If memory runs short before any limit is reached, each new span gets `ERR busy` and pushes out one trace, and as few as a hundredth of the dropped ids are remembered. A repeat or a late span never pushes out anything.
 - A repeat doesn't put off its trace's turn to be dropped.
 - A connection whose first line looks like an HTTP request is closed with no reply, so that a web page can't send spans. That includes `SHARES web HTTP/2`, which works with an extra space.
