@@ -54,6 +54,10 @@ A refusal is `ERR` and a word. That's `line_too_long` for a line over 1,024 byte
 ## How the path is found
 The walk starts at the root's end. A span was waiting for the child that ended last, and before that for the last child to have ended by the time that one began. The time in between is its own. Each of those children is divided in the same way. A child is first trimmed to fit inside its parent, so one that starts at or after its parent's end is left out.
 
+Services' clocks never quite agree, so the walk allows a slight overlap. When it steps back to the start of a call on the path, a sibling that began earlier and is still running counts as ending at that moment, if it runs on for at most 2,000 microseconds, and for at most a quarter of its length. Both are measured once it's trimmed to fit its parent. If it's chosen, it's cut at that moment, and its own children are trimmed to fit what's left. The later call keeps the overlap. A sibling that really ended then comes first, and otherwise the one that overran least. A greater overlap means that the two ran in parallel. No span's times are shifted, and `TREE` shows them as sent.
+
+That rule is a guess. Greater skew still loses a call, and a parallel call that ends just after another begins can be blamed.
+
 ## Limits
 The server keeps 1,000,000 spans (`--max-spans`) in 100,000 traces (`--max-traces`), as long as they fit in their share of its memory. Past that, it drops the traces that have gone longest without a new span. It also drops any trace that has over 10,000 spans, or wouldn't fit by itself. A trace is dropped whole, and its later spans and readers get `ERR dropped`.
 

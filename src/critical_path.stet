@@ -11,6 +11,9 @@ import ./tree {
   ancestor, child_descends_from_root, depth_is_limited, descends_from_root, Distance, Tree,
 }
 
+// Services' clocks never quite agree, so calls that ran in turn may seem to overlap by this much.
+const max_overlap = 2_000
+
 // A stretch of time that belongs to one span.
 pub data Piece { span: SpanId, start: Time, end: Time } where start < end
 
@@ -151,15 +154,15 @@ fn calls_during(tree: Tree, parent: Piece) -> List<Piece> {
     if start < end { calls.push(Piece { span: id, start, end }) }
   }
 
-  // In a tie the last one is blamed, so one that really ended then comes after one that was cut
-  // short, and a longer one comes after a shorter.
-  calls.sort_by(call => (call.end, -tree.spans[call.span].end, -call.start, call.span))
+  // In a tie the first one is blamed, so one that really ended then comes before one that was cut
+  // short, and a longer one comes before a shorter.
+  calls.sort_by(call => (call.end, tree.spans[call.span].end, call.start, ~call.span))
   calls
 }
 
 // Divides a piece between its span and the calls that it waited for, from the latest step to the
 // earliest. It was waiting for the call that ended last, and before that for the last one to have
-// ended by the time that call began. Any call that ended in between ran in parallel.
+// ended by the time that call began, or slightly after. Any call that ended later ran in parallel.
 fn divide(parent: Piece, calls: [Piece]) -> List<Step> {
   proved require every call in calls { parent.start <= call.start }
   proved require is_in_order_of_ends(calls)
@@ -168,23 +171,31 @@ fn divide(parent: Piece, calls: [Piece]) -> List<Step> {
   claim every step in result { follows_calls(parent, calls, step) }
 
   var steps = List<Step>(), now: Time = parent.end
-  for at, call in reverse calls {
-    // Everything after `now` has been handed out, and every call that was passed ends after it.
-    invariant parent.start <= now and covers_backward(steps, now, parent.end)
-    invariant now <= parent.end and every step in steps { is_part_of(parent, calls, step) }
-    invariant every i in at..calls.size { calls[i].end > now }
-    invariant every tick in parent.start..now {
-      call_at(calls, parent.end, tick) == call_at(calls[..at], now, tick)
-    }
 
-    if call.end > now { continue }
-    if call.end < now { steps.push(own_time(parent.span, call.end, now)) }
-    steps.push(Step { piece: call, is_settled: false })
-    now = call.start
+  // As the walk passes a call's end, the call moves from `earlier` to the top of `running`. So the
+  // one on top overruns `now` least, and no call is looked at again once it's been taken off.
+  var earlier = calls, running = List<Piece>()
+  while parent.start < now {
+    if earlier.last() is some(call) and call.end >= now {
+      running.push(call)
+      earlier = earlier[..earlier.size - 1]
+    } else if running.pop() is some(call) {
+      if not counts_as_ended(call, now) { continue }
+      steps.push(Step { piece: Piece { ..call, end: now }, is_settled: false })
+      now = call.start
+    } else {
+      start = earlier.last()?.end else parent.start
+      steps.push(own_time(parent.span, start, now))
+      now = start
+    }
   }
 
-  if parent.start < now { steps.push(own_time(parent.span, parent.start, now)) }
   steps
+}
+
+// The call had ended by `now`, or overlaps it slightly.
+fn counts_as_ended(call: Piece, now: Time) -> Bool {
+  call.end - now <= min(max_overlap, call.length() / 4)
 }
 
 fn own_time(span: SpanId, start: Time, end: Time) -> Step {

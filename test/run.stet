@@ -8,6 +8,7 @@ fn main() {
   with_server("1G", [], () => {
     check_deepest_trace()
     check_widest_trace()
+    check_most_overlaps()
   })
 
   with_server("1G", [], () => check_span_limit(1_000_000))
@@ -40,6 +41,18 @@ fn check_widest_trace() {
   expect_summary("PATH wide", "OK 19999 complete total=100000")
   expect_summary("SHARES", "OK 1001 requests=2 skipped=0 total=199999")
   expect_summary("SPAN wide ffff 1 0 1 app one too many", "ERR dropped")
+}
+
+// Each of 2,000 short calls wins a tie with all of the long ones, and then a long one is cut.
+fn check_most_overlaps() {
+  report(["overlaps 1 - 0 100000 app start"])
+  report(List.filled_by(max_spans - 1, i => {
+    times = if i < 2_000 { "{99_999 - i} {100_000 - i}" } else { "0 {100_001 + i}" }
+    "overlaps {(i + 2).to_radix(16)} 1 {times} app {if i < 2_000 { "short" } else { "long" }}"
+  }))
+
+  expect_summary("PATH overlaps", "OK 2001 complete total=100000")
+  expect_summary("SHARES app start", "OK 2 requests=1 skipped=0 total=100000")
 }
 
 // Exactly this many spans are kept, and one more pushes out the oldest trace.
