@@ -28,7 +28,7 @@ pub spec fn awaited_descendant(tree: Tree, root: Span, tick: Int, generations: I
 }
 
 // Walks back from `now` to `tick`. A span was waiting for the child that ended last, and before
-// that for the last to have ended by the time that one began.
+// that for the last to have ended by the time that one began. One that runs on past `now` is cut.
 pub spec fn awaited_child(tree: Tree, parent: Piece, now: Int, tick: Int) -> Piece? {
   decreases max(now, 0)
 
@@ -36,18 +36,24 @@ pub spec fn awaited_child(tree: Tree, parent: Piece, now: Int, tick: Int) -> Pie
     else return none
   call = trimmed(child, parent) else return none
   if call.end <= tick { return none }
-  if call.start <= tick { return call }
+  if call.start <= tick { return Piece { ..call, end: min(call.end, now) } }
   awaited_child(tree, parent, call.start, tick)
 }
 
 pub spec fn is_last_to_end(tree: Tree, parent: Piece, now: Int, child: Span) -> Bool {
   has_ended(child, parent, now) and every _, other in tree.spans {
-    if has_ended(other, parent, now) { is_blamed_over(child, other, parent) }
+    if has_ended(other, parent, now) { is_blamed_over(child, other, parent, now) }
   }
 }
 
 pub spec fn has_ended(span: Span, parent: Piece, now: Int) -> Bool {
-  trimmed(span, parent) is some(call) and call.end <= now
+  trimmed(span, parent) is some(call) and (call.end <= now or overlaps_slightly(call, now))
+}
+
+// The call began before `now`, and runs on for at most 2 ms and a quarter of its length.
+pub spec fn overlaps_slightly(call: Piece, now: Int) -> Bool {
+  overlap = call.end - now
+  call.start < now < call.end and overlap <= 2_000 and 4 * overlap <= call.end - call.start
 }
 
 // The part of a child that's inside its parent. It's none if that's empty, or for any other span.
@@ -58,11 +64,16 @@ pub spec fn trimmed(span: Span, parent: Piece) -> Piece? {
   Piece { span: span.id, start, end }
 }
 
-// The child that ends last is blamed. A tie goes to the one that overran its parent least, then to
-// the one that's longer once it's trimmed, and then to the higher id.
-pub spec fn is_blamed_over(child: Span, other: Span, parent: Piece) -> Bool {
-  (end, other_end) = (min(child.end, parent.end), min(other.end, parent.end))
-  if end != other_end { return end > other_end }
+// The child that ends last is blamed, and one that's cut ends at `now`.
+pub spec fn is_blamed_over(child: Span, other: Span, parent: Piece, now: Int) -> Bool {
+  end = min(min(child.end, parent.end), now)
+  other_end = min(min(other.end, parent.end), now)
+  if end != other_end { end > other_end } else { wins_tie(child, other, parent) }
+}
+
+// A tie goes to the one that overran least, then to the one that's longer once it's trimmed, and
+// then to the higher id.
+pub spec fn wins_tie(child: Span, other: Span, parent: Piece) -> Bool {
   if child.end != other.end { return child.end < other.end }
 
   (start, other_start) = (max(child.start, parent.start), max(other.start, parent.start))

@@ -2,8 +2,8 @@
 part proofs/critical_path
 
 import ./blame {
-  awaited_child, awaited_descendant, has_ended, is_blamed_over, is_last_to_end, is_to_blame,
-  trimmed,
+  awaited_child, awaited_descendant, has_ended, is_last_to_end, is_to_blame, overlaps_slightly,
+  trimmed, wins_tie,
 }
 import ./refusal { Refusal }
 import ./span { Span, SpanId, Time }
@@ -101,10 +101,9 @@ pub fn find(tree: Tree) -> List<Piece> fails Refusal {
     } else {
       proof depth_is_limited(tree, step.piece.span, descents)
       spec descents += 1
-      calls = calls_during(tree, step.piece)
-      steps = divide(step.piece, calls)
+      steps = divide(tree, step.piece)
       prove every part in steps { is_right(tree, root, part) } by {
-        part_is_right(tree, root, step, calls, part)
+        part_is_right(tree, root, step, part)
       }
 
       prove every part in steps { is_inside_ancestors(tree, part.piece) } by {
@@ -128,18 +127,12 @@ pub fn find(tree: Tree) -> List<Piece> fails Refusal {
 // Returns the part of each child that's inside the parent's piece, in order of their ends. That
 // leaves out background work, and so everything below it.
 fn calls_during(tree: Tree, parent: Piece) -> List<Piece> {
-  claim every call in result { parent.start <= call.start and call.end <= parent.end }
-  claim every call in result { is_call_of(tree, parent.span, call) }
   claim is_in_order_of_ends(result)
   claim are_ranked_calls(tree, parent, result)
-  claim every _, child in tree.spans {
-    child.parent != parent.span or has_call(result, parent, child)
-  }
 
   children = tree.children_of(parent.span)
   var calls = List<Piece>()
   for at, id in children {
-    invariant every i in 0..at { has_call(calls, parent, tree.spans[children[i]]) }
     invariant every i in 0..at {
       if trimmed(tree.spans[children[i]], parent) is some(call) { calls.has(call) }
     }
@@ -163,28 +156,41 @@ fn calls_during(tree: Tree, parent: Piece) -> List<Piece> {
 // Divides a piece between its span and the calls that it waited for, from the latest step to the
 // earliest. It was waiting for the call that ended last, and before that for the last one to have
 // ended by the time that call began, or slightly after. Any call that ended later ran in parallel.
-fn divide(parent: Piece, calls: [Piece]) -> List<Step> {
-  proved require every call in calls { parent.start <= call.start }
-  proved require is_in_order_of_ends(calls)
+fn divide(tree: Tree, parent: Piece) -> List<Step> {
   claim covers_backward(result, parent.start, parent.end)
-  claim every step in result { is_part_of(parent, calls, step) }
-  claim every step in result { follows_calls(parent, calls, step) }
+  claim every step in result { is_part_of(tree, parent, step) }
+  claim every step in result { follows_rules(tree, parent, step) }
 
+  calls = calls_during(tree, parent)
   var steps = List<Step>(), now: Time = parent.end
 
   // As the walk passes a call's end, the call moves from `earlier` to the top of `running`. So the
   // one on top overruns `now` least, and no call is looked at again once it's been taken off.
-  var earlier = calls, running = List<Piece>()
+  var earlier = calls[..], running = List<Piece>()
   while parent.start < now {
+    // Everything after `now` has been handed out, and the rules go on from there.
+    invariant parent.start <= now <= parent.end and covers_backward(steps, now, parent.end)
+    invariant every step in steps { is_part_of(tree, parent, step) }
+    invariant every step in steps { follows_rules(tree, parent, step) }
+    invariant every tick in parent.start..now {
+      awaited_child(tree, parent, parent.end, tick) == awaited_child(tree, parent, now, tick)
+    }
+
+    invariant is_walk(tree, parent, earlier, running, now)
+    decreases (now, 2 * earlier.size + running.size)
+
+    spec before = running
     if earlier.last() is some(call) and call.end >= now {
       running.push(call)
       earlier = earlier[..earlier.size - 1]
     } else if running.pop() is some(call) {
       if not counts_as_ended(call, now) { continue }
+      proof top_is_awaited(tree, parent, earlier, before, now, call)
       steps.push(Step { piece: Piece { ..call, end: now }, is_settled: false })
       now = call.start
     } else {
       start = earlier.last()?.end else parent.start
+      proof gap_is_own_time(tree, parent, earlier, now, start)
       steps.push(own_time(parent.span, start, now))
       now = start
     }
@@ -228,26 +234,19 @@ proof fn cover_adds_up(pieces: [Piece], start: Int, end: Int) {
   if pieces.last() is some(last) { cover_adds_up(pieces[..pieces.size - 1], start, last.start) }
 }
 
-spec fn is_part_of(parent: Piece, calls: [Piece], step: Step) -> Bool {
+spec fn is_part_of(tree: Tree, parent: Piece, step: Step) -> Bool {
   parent.start <= step.piece.start
     and step.piece.end <= parent.end
     and if step.is_settled {
-      step.piece.span == parent.span and every call in calls { not ends_in(call.end, step.piece) }
+      step.piece.span == parent.span and hides_no_call(tree, step.piece)
     } else {
-      calls.has(step.piece)
+      is_call_of(tree, parent.span, step.piece)
     }
 }
 
 spec fn is_call_of(tree: Tree, parent: SpanId, call: Piece) -> Bool {
   span = tree.spans.get(call.span) else return false
   span.parent == parent and span.start <= call.start and call.end <= span.end
-}
-
-// If the child ran at all during the parent's piece, it's among the calls.
-spec fn has_call(calls: [Piece], parent: Piece, child: Span) -> Bool {
-  end = min(child.end, parent.end)
-  end <= max(child.start, parent.start)
-    or any call in calls { call.span == child.id and call.end == end }
 }
 
 spec fn is_inside_ancestors(tree: Tree, piece: Piece) -> Bool {

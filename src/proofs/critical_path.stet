@@ -1,56 +1,95 @@
 // Lemmas that tie the walk over a sorted list of calls to the definitions in blame.stet.
 part of critical_path
 
-// The call that `divide` gives `tick` to, if it starts at `now`.
-spec fn call_at(calls: [Piece], now: Int, tick: Int) -> Piece? {
-  call = calls.last() else return none
-  earlier = calls[..calls.size - 1]
-  if call.end > now { return call_at(earlier, now, tick) }
-  if call.end <= tick { return none }
-  if call.start <= tick { return call }
-  call_at(earlier, call.start, tick)
-}
-
-spec fn follows_calls(parent: Piece, calls: [Piece], step: Step) -> Bool {
+spec fn follows_rules(tree: Tree, parent: Piece, step: Step) -> Bool {
   every tick in step.piece.start..step.piece.end {
-    call_at(calls, parent.end, tick) == if step.is_settled { none } else { some(step.piece) }
+    awaited_child(tree, parent, parent.end, tick)
+      == if step.is_settled { none } else { some(step.piece) }
   }
 }
 
-// These are all the parent's trimmed children, and each would be blamed over those before it.
+spec fn is_trimmed_child(tree: Tree, parent: Piece, call: Piece) -> Bool {
+  tree.spans.has(call.span) and trimmed(tree.spans[call.span], parent) == call
+}
+
+spec fn ranks_before(tree: Tree, parent: Piece, call: Piece, other: Piece) -> Bool {
+  tree.spans.get(call.span) is some(child)
+    and tree.spans.get(other.span) is some(sibling)
+    and wins_tie(child, sibling, parent)
+}
+
+// Each is a trimmed child, and would win a tie with those after it.
+spec fn are_ranked(tree: Tree, parent: Piece, calls: [Piece]) -> Bool {
+  (every call in calls { is_trimmed_child(tree, parent, call) }) and every j in 0..calls.size {
+    every i in 0..j { ranks_before(tree, parent, calls[i], calls[j]) }
+  }
+}
+
+// These are all the parent's trimmed children.
 spec fn are_ranked_calls(tree: Tree, parent: Piece, calls: [Piece]) -> Bool {
-  (every call in calls {
-    tree.spans.has(call.span) and trimmed(tree.spans[call.span], parent) == call
-  })
-    and (every _, child in tree.spans {
-      if trimmed(child, parent) is some(call) { calls.has(call) }
+  are_ranked(tree, parent, calls) and every _, child in tree.spans {
+    if trimmed(child, parent) is some(call) { calls.has(call) }
+  }
+}
+
+// What `divide` knows at `now`. The calls are ranked along `earlier` and then down `running`, and
+// any child that's in neither runs too far past `now` to be cut.
+spec fn is_walk(tree: Tree, parent: Piece, earlier: [Piece], running: [Piece], now: Int) -> Bool {
+  are_ranked(tree, parent, earlier)
+    and (every call in running { is_trimmed_child(tree, parent, call) and call.end >= now })
+    and (every call in running {
+      every other in earlier { ranks_before(tree, parent, other, call) }
     })
-    and every j in 0..calls.size {
-      every i in 0..j {
-        is_blamed_over(tree.spans[calls[j].span], tree.spans[calls[i].span], parent)
+    and (every j in 0..running.size {
+      every i in 0..j { ranks_before(tree, parent, running[j], running[i]) }
+    })
+    and every _, child in tree.spans {
+      if trimmed(child, parent) is some(call) and has_ended(child, parent, now) {
+        earlier.has(call) or running.has(call)
       }
     }
 }
 
-proof fn call_is_awaited(tree: Tree, parent: Piece, calls: [Piece], at: Int, now: Int, tick: Int) {
-  require are_ranked_calls(tree, parent, calls), 0 <= at <= calls.size
-  require every i in at..calls.size { calls[i].end > now }
-  claim call_at(calls[..at], now, tick) == awaited_child(tree, parent, now, tick)
-  decreases at
+proof fn top_is_awaited(
+  tree: Tree,
+  parent: Piece,
+  earlier: [Piece],
+  running: [Piece],
+  now: Int,
+  call: Piece,
+) {
+  require is_walk(tree, parent, earlier, running, now), running.last() == call
+  require every other in earlier { other.end < now }
+  require call.end == now or overlaps_slightly(call, now)
+  claim every tick in call.start..now {
+    awaited_child(tree, parent, now, tick) == Piece { ..call, end: now }
+  }
 
-  if at > 0 {
-    call = calls[at - 1]
-    if call.end > now {
-      call_is_awaited(tree, parent, calls, at - 1, now, tick)
-    } else {
-      child = tree.spans[call.span]
-      prove is_last_to_end(tree, parent, now, child)
-      prove every _, span in tree.spans {
-        if is_last_to_end(tree, parent, now, span) { span == child }
-      }
+  claim every tick in parent.start..call.start {
+    awaited_child(tree, parent, now, tick) == awaited_child(tree, parent, call.start, tick)
+  }
 
-      call_is_awaited(tree, parent, calls, at - 1, call.start, tick)
-    }
+  child = tree.spans[call.span]
+  prove is_last_to_end(tree, parent, now, child)
+  prove every _, span in tree.spans {
+    if is_last_to_end(tree, parent, now, span) { span == child }
+  }
+}
+
+proof fn gap_is_own_time(tree: Tree, parent: Piece, earlier: [Piece], now: Int, start: Int) {
+  require is_walk(tree, parent, earlier, [], now), parent.start <= start < now
+  require every call in earlier { call.end <= start }
+  claim every tick in start..now { awaited_child(tree, parent, now, tick) is none }
+  claim every tick in parent.start..start {
+    awaited_child(tree, parent, now, tick) == awaited_child(tree, parent, start, tick)
+  }
+
+  prove every _, span in tree.spans {
+    has_ended(span, parent, now) == has_ended(span, parent, start)
+  }
+
+  prove every _, span in tree.spans {
+    is_last_to_end(tree, parent, now, span) == is_last_to_end(tree, parent, start, span)
   }
 }
 
@@ -76,11 +115,9 @@ proof fn whole_is_right(tree: Tree, root: Span, whole: Piece) {
   claim is_right(tree, root, Step { piece: whole, is_settled: false })
 }
 
-proof fn part_is_right(tree: Tree, root: Span, whole: Step, calls: [Piece], part: Step) {
-  require not whole.is_settled,
-    is_right(tree, root, whole),
-    are_ranked_calls(tree, whole.piece, calls)
-  require is_part_of(whole.piece, calls, part), follows_calls(whole.piece, calls, part)
+proof fn part_is_right(tree: Tree, root: Span, whole: Step, part: Step) {
+  require not whole.is_settled, is_right(tree, root, whole)
+  require is_part_of(tree, whole.piece, part), follows_rules(tree, whole.piece, part)
   claim is_right(tree, root, part)
 
   prove every tick in part.piece.start..part.piece.end {
@@ -90,7 +127,6 @@ proof fn part_is_right(tree: Tree, root: Span, whole: Step, calls: [Piece], part
       is_awaited(tree, root, tick, part.piece)
     }
   } by {
-    call_is_awaited(tree, whole.piece, calls, calls.size, whole.piece.end, tick)
     if not part.is_settled { child_is_awaited(tree, root, tick, whole.piece, part.piece) }
   }
 }
