@@ -63,6 +63,11 @@ pub fn find(tree: Tree) -> List<Piece> fails Refusal {
     every piece in result { hides_no_call(tree, piece) }
   }
 
+  // Nor is it blamed in place of a call that ran on only slightly longer.
+  claim if succeeds {
+    every piece in result { hides_no_late_call(tree, piece) }
+  }
+
   root = tree.root()
   if root.start == root.end { return [] }
 
@@ -93,6 +98,11 @@ pub fn find(tree: Tree) -> List<Piece> fails Refusal {
     invariant every later in pending { descends_from_root(tree, later.piece.span) }
     invariant every piece in path { hides_no_call(tree, piece) }
     invariant every later in pending { not later.is_settled or hides_no_call(tree, later.piece) }
+    invariant every piece in path { hides_no_late_call(tree, piece) }
+    invariant every later in pending {
+      not later.is_settled or hides_no_late_call(tree, later.piece)
+    }
+
     decreases (root.end - (path.last()?.end else root.start), tree.spans.size - descents)
 
     if step.is_settled {
@@ -115,6 +125,7 @@ pub fn find(tree: Tree) -> List<Piece> fails Refusal {
       }
 
       prove every part in steps { not part.is_settled or hides_no_call(tree, part.piece) }
+      prove every part in steps { not part.is_settled or hides_no_late_call(tree, part.piece) }
       pending.append(steps)
     }
   }
@@ -238,7 +249,9 @@ spec fn is_part_of(tree: Tree, parent: Piece, step: Step) -> Bool {
   parent.start <= step.piece.start
     and step.piece.end <= parent.end
     and if step.is_settled {
-      step.piece.span == parent.span and hides_no_call(tree, step.piece)
+      step.piece.span == parent.span
+        and hides_no_call(tree, step.piece)
+        and hides_no_late_call(tree, step.piece)
     } else {
       is_call_of(tree, parent.span, step.piece)
     }
@@ -269,6 +282,16 @@ spec fn is_background(tree: Tree, id: SpanId) -> Bool {
 spec fn hides_no_call(tree: Tree, piece: Piece) -> Bool {
   every _, child in tree.spans {
     if child.parent == piece.span and child.start < child.end { not ends_in(child.end, piece) }
+  }
+}
+
+// A child that outlasts the piece does so by over 2 ms, or by over a third of its time inside it.
+// This doesn't use blame.stet, so that it can't share a mistake there.
+spec fn hides_no_late_call(tree: Tree, piece: Piece) -> Bool {
+  every _, child in tree.spans {
+    inside = piece.end - max(child.start, piece.start)
+    beyond = child.end - piece.end
+    if child.parent == piece.span and beyond > 0 { beyond > 2_000 or 3 * beyond > inside }
   }
 }
 
