@@ -88,6 +88,7 @@ The memory limit is `STET_MEMORY`, as in `STET_MEMORY=2G`, or else the container
 
 **Connections**
 - A request reads no trace until it has reserved memory. It flushes earlier replies before it waits for that memory, or for a report's turn.
+- If a request can't get that memory, it fails with the reason that the server is full, and never with a refusal such as `unknown_trace`.
 
 Building a tree, finding its status or its path, and adding it to a tally never loop forever, even if spans form a cycle.
 
@@ -97,7 +98,7 @@ Each is about one function, in the calls that return, so none rules out a panic,
 These are only tested:
 - **The whole server.** Generated spans go in through a simulated connection, and the tests check that order and repeats don't change the replies, that a `PATH` covers its root, and that the paths add up to `SHARES`. Other tests have senders and a report at work together.
 - **Limits.** The store's counts of spans and bytes, which traces are dropped, that their ids are remembered and for how long, and that a span is kept when others make room for it are compared with a slow model. The flags are tested through `main`, and the default limits on the built program.
-- **Memory.** The sizes in src/memory.stet, and so the amounts that are reserved, are estimates. The built program is tested full, and beside stalled readers and idle connections. If memory runs short anyway, a span is refused and a trace is dropped even below the limits, which is tested with a simulated shortage.
+- **Memory.** The sizes in src/memory.stet, and so the amounts that are reserved, are estimates. The built program is tested full, and beside stalled readers and idle connections. That includes the `ERR busy` for a read that gives up waiting because its client has closed its sending side. If memory runs short anyway, a span is refused and a trace is dropped even below the limits, which is tested with a simulated shortage.
 - **Requests and replies.** That's parsing, the order and depths of a `TREE`, percentages, the `others` line, the order of equal shares, where one piece of a span's time ends and its next begins, and the timeouts.
 
-The ranges of ids, times and names are checked at run time, as each line is read. No test covers the `ERR busy` that's sent when a read gives up waiting for memory.
+The ranges of ids, times and names are checked at run time, as each line is read. No test has a read wait the whole 30 seconds for memory.

@@ -53,6 +53,9 @@ fn respond(edit connection: listener.Connection, request: Request) -> Text {
   claim before listener.Connection.reserve_memory(_, _) { listener.Connection.flush returned _ }
   claim before report_shares() { listener.Connection.flush returned _ }
 
+  // A read that can't get memory ends its connection as `:full`, whose goodbye is `ERR busy`.
+  claim not listener.Connection.reserve_memory failed :full or fails listener.EndReason.full
+
   match request {
     :span(trace_id, span) => {
       collect(trace_id, span)

@@ -52,6 +52,20 @@ pub fn first_line(socket: net.Conn) -> Text {
   line.utf8_lossy()
 }
 
+// Sends a request and closes the sending side. Returns all that comes before the server closes.
+pub fn ask_and_hang_up(request: Str) -> Text {
+  socket = ask_and_stall(request)
+  Net.shutdown(socket)
+  var reply = List<u8>()
+  loop {
+    match net.read_or_idle(socket, edit reply, 1 << 16, 60s) {
+      :ok(_) => {}
+      :closed => return reply.utf8_lossy()
+      else => panic("the server left a connection open")
+    }
+  }
+}
+
 pub fn report(spans: [Text]) {
   with_connection(connection => {
     connection.send(spans.map(span => "SPAN {span}\n").join(""))

@@ -1,12 +1,15 @@
 // Checks the built server when it's short of memory, which a simulation can't show.
 import net
 import tasks
-import ./client { ask, ask_and_stall, expect_summary, first_line, overfill, report, with_server }
+import ./client {
+  ask, ask_and_hang_up, ask_and_stall, expect_summary, first_line, overfill, report, with_server,
+}
 
 fn main() {
   with_server("64M", [], check_short_of_memory)
   with_server("64M", [], check_report_of_many_names)
   with_server("96M", [], check_stalled_readers)
+  with_server("96M", [], check_reads_without_memory)
   with_server("16M", [], check_idle_connections)
 }
 
@@ -54,6 +57,28 @@ fn check_stalled_readers() {
     expect_summary("PATH {trace}", "OK 19999 complete total=100000")
     expect_summary("SHARES", "OK 1001 requests=1 skipped=0 total=100000")
   }
+}
+
+// Ten readers hold the memory. One that has closed its sending side gives up, and another waits.
+fn check_reads_without_memory() {
+  report(List.filled_by(10_000, depth => {
+    parent = if depth == 0 { "-" } else { depth.to_radix(16) }
+    name = depth.zero_pad(256)
+    "t {(depth + 1).to_radix(16)} {parent} {depth} {100_000 - depth} {name} {name}"
+  }))
+
+  var stalled = List<net.Conn>()
+  for _ in 0..10 { stalled.push(ask_and_stall("TREE t")) }
+  _ = tasks.sleep(300ms)
+
+  for request in ["PATH t", "TREE t", "SHARES"] {
+    reply = ask_and_hang_up(request)
+    if reply != "ERR busy\n" {
+      panic("{request} gave {reply.first_bytes(80)}, and not ERR busy")
+    }
+  }
+
+  expect_summary("PATH t", "OK 19999 complete total=100000")
 }
 
 // A connection that doesn't fit is told so, and the others' memory costs no traces.
