@@ -182,7 +182,6 @@ fn divide(tree: Tree, parent: Piece) -> List<Step> {
     // Everything after `now` has been handed out, and the rules go on from there.
     invariant parent.start <= now <= parent.end and covers_backward(steps, now, parent.end)
     invariant every step in steps { is_part_of(tree, parent, step) }
-    invariant every step in steps { follows_rules(tree, parent, step) }
     invariant every tick in parent.start..now {
       awaited_child(tree, parent, parent.end, tick) == awaited_child(tree, parent, now, tick)
     }

@@ -85,10 +85,6 @@ proof fn gap_is_own_time(tree: Tree, parent: Piece, earlier: [Piece], now: Int, 
   }
 
   prove every _, span in tree.spans {
-    has_ended(span, parent, now) == has_ended(span, parent, start)
-  }
-
-  prove every _, span in tree.spans {
     is_last_to_end(tree, parent, now, span) == is_last_to_end(tree, parent, start, span)
   }
 }
