@@ -78,7 +78,8 @@ The memory limit is `STET_MEMORY`, as in `STET_MEMORY=2G`, or else the container
 - A tree has a path exactly when it has one root. The pieces run from the root's start to its end with no gap or overlap, and add up to its duration.
 - Each microsecond is blamed on the span that the walk above and the tie rules in NOTES.md name. src/blame.stet states those rules, apart from the code.
 - A blamed span descends from the root, and is blamed only for time when it and all of its ancestors were running. Work that starts at or after its parent's end is never blamed, and nor is anything below it.
-- A span is never blamed for the last microsecond of one of its children. Nor does a piece of its time end just before a child does: by at most 2,000 microseconds, and at most a third of the time that the child ran in that piece.
+- A span is never blamed for the last microsecond of one of its children.
+- A span isn't blamed in place of a child that ran slightly late. If a child is still running when a piece of its parent's own time ends, it runs on for over 2,000 microseconds, or for over a third as long as it ran in that piece.
 
 **Shares**
 - A request that passes the filter is counted if it's complete, and skipped if it isn't. No other request is either.
