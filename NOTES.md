@@ -9,9 +9,12 @@ None.
 3. The order in which my spans arrive doesn't change the finished tree, and nor does sending one twice.
 4. A span is blamed only for time when it was running, and never for time in which a call of its own finished.
 5. A span that arrives before its parent is kept, and takes its place when the parent comes.
-6. The operations' shares add up to the total time of the requests that were counted.
+6. The operations' shares add up to exactly the chosen requests' total time.
 7. A call isn't lost from my path just because the next one overlaps it slightly: by at most 2,000 microseconds, and at most a quarter of its length once it's trimmed to fit its parent.
 8. A read that can't get memory tells me `ERR busy`, and never that my trace is unknown.
+9. No request is left out of my slowest ones for a faster one, whatever order the spans came in.
+10. While nothing changes, the reports agree. With the same options, `SHARES`, `REQUESTS` and `BLAMED` choose the same requests, `BLAMED`'s count and total are that operation's in `SHARES`, and each time that it lists is what `PATH` gives that operation.
+11. Even if traces change during a report, a request counts once at most, as it was at one moment when it was complete and passed the filters.
 
 ## Other rules
 - Of different spans with one id, the one that ends last is used. A tie goes to the greater start, then parent, service and operation. Every version counts toward the limits.
@@ -22,15 +25,17 @@ None.
 - A trace with several roots has no path. A partial one with one root has the path of the spans that descend from it.
 - `TREE` lists the roots, then the missing parents, then any cycles. Siblings are in order of start, then id.
 - Names and trace ids are compared byte for byte, but a run of whitespace in an operation is one space. Span ids are numbers, so `0A` is `a`.
-- A filtered `SHARES` counts a trace with no root as skipped, since it may turn out to match.
-- `SHARES` covers the traces that were there when it began, each as it is when the report reaches it, and leaves out any that were dropped meanwhile. Reports run one at a time, and one that waits 30 seconds for its turn gets `ERR busy`.
+- A trace that isn't complete is skipped only if it has no root, or if one and the same root passes every filter. Of conflicting spans, only the one that's used can be that root.
+- `from` may equal `to`, which chooses nothing. An option's number may have leading zeros but no sign, and a point in `slowest` needs a digit on each side.
+- A report covers the traces that were there when it began, each as it is when the report reaches it, and leaves out any that were dropped meanwhile. Reports of all three kinds run one at a time, and one that waits 30 seconds for its turn gets `ERR busy`.
+- With `slowest`, a report ranks the requests, and then reads the chosen ones again. One that's no longer complete by then is skipped, one that's gone or no longer passes the filters is left out, and no other takes its place.
 - Each percentage is rounded to a tenth, so they may not add up to 100. The times are exact, and equal ones are listed by service and then operation.
 - The last 100,000 dropped ids are remembered, or about 100 for each MB of a memory limit under 1 GB. No span is refused for its age, so one for a forgotten id starts a new trace, and a late root then counts as a `complete` request.
 - Spans get at most 30% of the memory, so that `SHARES` has room even if every span has its own operation.
 - Clients are trusted, and there are no quotas. One sender can push out everyone's traces, and one reader can fill the queue for reports, which may run after it has left.
 - If memory runs short before any limit is reached, each new span gets `ERR busy` and pushes out one trace, and as few as a hundredth of the dropped ids are remembered. A repeat or a late span never pushes out anything.
 - A repeat doesn't put off its trace's turn to be dropped.
-- A connection whose first line looks like an HTTP request is closed with no reply, so that a web page can't send spans. That includes `SHARES web HTTP/2`, which works with an extra space.
+- A connection whose first line looks like an HTTP request is closed with no reply, so that a web page can't send spans. That includes `SHARES web HTTP/2` and the same for the other reports, which work with an extra space.
 - A line may end in CR LF. One that's cut off by the end of its connection is ignored.
 - A connection that's silent for ten minutes is closed. So is one that sends a line that isn't a command, even a blank one, or that reads none of a blocked reply for 20 seconds.
 - A read waits up to 30 seconds for memory that other readers are holding. Then it gets `ERR busy`, and its connection is closed. A client that has closed its sending side doesn't get to wait.
