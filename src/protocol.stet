@@ -1,4 +1,5 @@
 // Parses a line into a request. README.md describes the protocol.
+import ./choice { Filter }
 import ./refusal { Refusal }
 import ./span { Name, Operation, Span, SpanId, Time }
 
@@ -6,7 +7,7 @@ pub type Request =
   | span(trace: Name, span: Span)
   | tree(trace: Name)
   | path(trace: Name)
-  | shares(root: Operation?)
+  | shares(filter: Filter)
 
 pub fn parse(line: [u8]) -> Request fails Refusal {
   words = line.words().list()
@@ -16,8 +17,8 @@ pub fn parse(line: [u8]) -> Request fails Refusal {
     "SPAN" => parse_span(arguments)
     "TREE" => :tree(parse_trace(arguments))
     "PATH" => :path(parse_trace(arguments))
-    "SHARES" if arguments.is_empty() => :shares(none)
-    "SHARES" => :shares(parse_operation(arguments))
+    "SHARES" if arguments.is_empty() => :shares(Filter {})
+    "SHARES" => :shares(Filter { operation: parse_operation(arguments) })
     else => fail Refusal.unknown_command
   }
 }

@@ -32,7 +32,8 @@ test "a span's numbers are read as they were written" (
 test "a name can have 256 bytes" {
   name: Name = "é".repeat(128)
   expect parse("PATH {name}") == :path(name)
-  expect parse("SHARES {name} {name}") == :shares(Operation { service: name, name })
+  expect parse("SHARES {name} {name}")
+    == :shares(Filter { operation: Operation { service: name, name } })
   expect parse("PATH {name}x") fails :bad_name
 }
 

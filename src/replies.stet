@@ -28,13 +28,13 @@ fn path_line(tree: Tree, piece: Piece) -> Text {
   "{piece.start} {piece.end} {piece.length()} {hex(piece.span)} {operation}"
 }
 
-pub fn shares_reply(tally: Tally, max_lines: Size = max_share_lines) -> Text {
+pub fn shares_reply(tally: Tally, skipped: Size, max_lines: Size = max_share_lines) -> Text {
   largest = tally.largest(max_lines)
   var lines = largest.map(operation => share_line(tally, operation))
   rest = tally.total - largest.sum(operation => tally.shares[operation].time)
   if rest > 0 { lines.push("{percent(rest, tally.total)} {rest} others") }
 
-  listing("requests={tally.requests} skipped={tally.skipped} total={tally.total}", lines)
+  listing("requests={tally.requests} skipped={skipped} total={tally.total}", lines)
 }
 
 fn share_line(tally: Tally, operation: Operation) -> Text {

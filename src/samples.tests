@@ -1,8 +1,10 @@
 // Spans for the other modules' tests.
 import ./span { Name, Operation, Span, SpanId, Time }
 
+pub fn named(name: Name) -> Operation { Operation { service: "app", name } }
+
 pub fn sample(id: SpanId, parent: SpanId?, start: Time, end: Time, name: Name = "work") -> Span {
-  Span { id, parent, start, end, operation: Operation { service: "app", name } }
+  Span { id, parent, start, end, operation: named(name) }
 }
 
 // With so few values, generated spans often tie, touch and share an id.

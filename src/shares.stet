@@ -1,7 +1,8 @@
 // Adds up each operation's time on the critical paths of many requests.
 import ./critical_path { Piece, total_length }
+import ./refusal { Refusal }
 import ./span { Operation }
-import ./tree { is_complete, Tree }
+import ./tree { Tree }
 
 // One request can last as long as an Int can count, so the sums are wider.
 pub data Share { time: i128 = 0, requests: Size = 0 }
@@ -10,66 +11,28 @@ pub type Tally {
   pub readonly shares: Map<Operation, Share> = Map(),
   pub readonly total: i128 = 0,     // the sum of the counted requests' durations
   pub readonly requests: Size = 0,  // how many were counted
-  pub readonly skipped: Size = 0,   // how many weren't, because their trees aren't complete
-  pub readonly only: Operation?,
 }
   claim @shares.values().sum(share => share.time) == @total
 
-// With `only`, the tally ignores requests whose root is any other operation.
-pub fn Tally.new(take only: Operation?) -> Tally {
-  claim result.only == only and result.shares.is_empty()
-  claim result.total == 0 and result.requests == 0 and result.skipped == 0
+pub fn Tally.new() -> Tally {
+  claim result.shares.is_empty() and result.total == 0 and result.requests == 0
 
-  Tally { only }
+  Tally {}
 }
 
-pub fn Tally.add(edit self, tree: Tree) {
-  // A request that the filter lets through is counted if it's complete, and otherwise skipped.
-  spec is_wanted = passes_filter(tree, old @only)
-  spec is_counted = is_wanted and is_complete(tree)
-  claim @only == old @only
-  claim @requests == old @requests + Int(is_counted)
-  claim @skipped == old @skipped + Int(is_wanted and not is_counted)
-
-  // Only a counted request adds any time, and each piece's goes to its own span's operation.
-  claim if not is_counted { @total == old @total and identical(@shares, old @shares) }
-  claim if is_counted {
-    root = tree.spans[tree.roots()[0]]
-    @total == old @total + (root.end - root.start)
-  }
-
-  claim if is_counted and critical_path.find(tree) returns path {
-    adds_path(old @shares, @shares, tree, path)
-  }
-
-  claim terminates
-
-  if not @may_cover(tree) { return }
-
-  // A tree with a hole in it would put a missing span's time on its parent.
-  if tree.status() is not :complete {
-    @skipped += 1
-    return
-  }
-
-  @count(tree) catch _ { panic("a complete tree has one root") }
-}
-
-// A request that has no root yet might turn out to be any operation.
-fn Tally.may_cover(self, tree: Tree) -> Bool {
-  wanted = @only else return true
-  tree.roots().is_empty() or tree.roots().any(id => tree.spans[id].operation == wanted)
-}
-
-fn Tally.count(edit self, tree: Tree) {
+pub fn Tally.add(edit self, tree: Tree) fails Refusal {
+  claim succeeds == (tree.roots().size == 1)
   claim if succeeds {
     root = tree.spans[tree.roots()[0]]
     @total == old @total + (root.end - root.start) and @requests == old @requests + 1
   }
 
+  // Each piece's time goes to its own span's operation.
   claim if succeeds and critical_path.find(tree) returns path {
     adds_path(old @shares, @shares, tree, path)
   }
+
+  claim terminates
 
   duration = tree.root().duration()
   spec before = @shares
@@ -130,13 +93,6 @@ pub fn Tally.largest(self, count: Size) -> List<Operation> {
   }
 
   operations
-}
-
-// With a filter, a root has to be that operation, unless no root has arrived.
-spec fn passes_filter(tree: Tree, only: Operation?) -> Bool {
-  only is none
-    or (every _, span in tree.spans { span.parent is not none })
-    or any _, span in tree.spans { span.parent is none and span.operation == only }
 }
 
 // Each operation gains its time on the path, and one request if it has any.

@@ -6,11 +6,12 @@ import tasks
 import server/config
 import server/listener
 import server/slots
+import ./choice { Filter, Sieve }
 import ./protocol { Request }
 import ./refusal { Refusal }
 import ./replies
 import ./shares { Tally }
-import ./span { Name, Operation, Span }
+import ./span { Name, Span }
 import ./state { Shared }
 import ./tree { assemble, Tree }
 
@@ -63,9 +64,9 @@ fn respond(edit connection: listener.Connection, request: Request) -> Text {
     }
     :tree(trace_id) => replies.tree_reply(reserve_and_load(edit connection, trace_id))
     :path(trace_id) => replies.path_reply(reserve_and_load(edit connection, trace_id))
-    :shares(root) => {
+    :shares(filter) => {
       connection.flush()
-      report_shares(root, bytes => connection.reserve_memory(bytes))
+      report_shares(filter, bytes => connection.reserve_memory(bytes))
     }
   }
 }
@@ -94,34 +95,55 @@ fn load_tree(trace_id: Name) -> Tree {
 }
 
 // A report reads every trace, so running many at once would only slow the senders down.
-fn report_shares<E>(root: Operation?, reserve_memory: fn(Int) fails E) -> Text {
+fn report_shares<E>(filter: Filter, reserve_memory: fn(Int) fails E) -> Text {
   reply = slots.run_when_free("shares", () => 1, 30s, () => {
     reserve_memory(shared_state.read(Shared, state => state.bytes_to_report()))
-    tally = tally_traces(shared_state.read(Shared, state => state.trace_ids()), root)
-    cores.compute(() => replies.shares_reply(tally)) else fail Refusal.busy
+    var tally = Tally()
+    skipped = for_each_chosen(filter, (_, tree) => tally.add(tree))
+    cores.compute(() => replies.shares_reply(tally, skipped)) else fail Refusal.busy
   })
 
   reply else fail Refusal.busy
 }
 
+// Returns the number of traces that were skipped.
+fn for_each_chosen(filter: Filter, count: fn(Name, Tree) fails Refusal) -> Size {
+  var sieve = Sieve(filter)
+  sift(shared_state.read(Shared, state => state.trace_ids()), edit sieve, count)
+  sieve.skipped
+}
+
 // Other connections run between one trace and the next, and may drop some that are still to come.
-fn tally_traces(trace_ids: [Name], root: Operation?) -> Tally {
-  // Each trace is looked up in turn, and each one that's still there goes into the tally.
+fn sift(trace_ids: [Name], edit sieve: Sieve, count: fn(Name, Tree) fails Refusal) {
+  // Each trace is looked up in turn, and each one that's still there goes to the sieve.
   claim before load_tree(trace_id) { trace_ids.get(load_tree.calls.size) == trace_id }
   claim if succeeds { load_tree.calls.size == trace_ids.size }
-  claim before Tally.add(_, tree) { last load_tree returned loaded and identical(loaded, tree) }
+  claim before Sieve.admit(_, tree) { last load_tree returned loaded and identical(loaded, tree) }
   claim if succeeds {
-    after load_tree(_) returned _ { Tally.add called }
+    after load_tree(_) returned _ { Sieve.admit called }
   }
 
-  var tally = Tally(root)
+  // A request is counted if it's admitted, and as it was when it was admitted.
+  claim before count_request(trace_id, tree, _) {
+    last Sieve.admit returned true
+      and last load_tree(loaded_id) returned loaded
+      and loaded_id == trace_id
+      and identical(loaded, tree)
+  }
+
+  claim if succeeds {
+    after Sieve.admit(_, _) returned true { count_request called }
+  }
+
   for trace_id in trace_ids {
     if not tasks.yield_now() { fail Refusal.busy }
     tree = load_tree(trace_id) catch :dropped | :unknown_trace { continue }
-    tally.add(tree)
+    if sieve.admit(tree) { count_request(trace_id, tree, count) }
   }
+}
 
-  tally
+fn count_request(trace_id: Name, tree: Tree, count: fn(Name, Tree) fails Refusal) {
+  count(trace_id, tree) catch _ { panic("a complete tree has one root") }
 }
 
 // The listener calls this whenever a connection ends, unless handle_connection returned normally.

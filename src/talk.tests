@@ -57,8 +57,9 @@ test "a report goes on past traces that were dropped or forgotten" {
 
   expect load_tree("forgotten") fails :unknown_trace
   expect load_tree("dropped") fails :dropped
-  tally = tally_traces(["a", "dropped", "b", "forgotten", "c"], none)
-  expect (tally.requests, tally.skipped, tally.total) == (3, 0, 4 + 8 + 16)
+  var sieve = Sieve(Filter {}), tally = Tally()
+  sift(["a", "dropped", "b", "forgotten", "c"], edit sieve, (_, tree) => tally.add(tree))
+  expect (tally.requests, sieve.skipped, tally.total) == (3, 0, 4 + 8 + 16)
 }
 
 test "a report that runs beside senders counts the traces that stay" {
@@ -66,7 +67,7 @@ test "a report that runs beside senders counts the traces that stay" {
   (reply, _, _) = simulate(
     only: [],
     () => tasks.all(
-      () => report_shares(none, _ => {}),
+      () => report_shares(Filter {}, _ => {}),
       () => collect("d", sample(2, 1, 0, 9)),
       () => collect("e", sample(2, 1, 0, 9)),
     ),
@@ -91,16 +92,18 @@ test "a report that waits 30 seconds for its turn is refused" {
     () => {
       _ = tasks.sleep(1s)
       began = Clock.monotonic()
-      expect report_shares(none, _ => {}) fails :busy
+      expect report_shares(Filter {}, _ => {}) fails :busy
       expect 30s <= Clock.monotonic() - began < 31s
-      expect report_shares(none, _ => {}) == "OK 0 requests=0 skipped=0 total=0\n"
+      expect report_shares(Filter {}, _ => {}) == "OK 0 requests=0 skipped=0 total=0\n"
     },
   )
 }
 
 test "a report that's canceled partway, as by a shutdown, is refused" {
   collect("a", sample(1, none, 0, 9))
-  expect tasks.limit_waits(1s, () => report_shares(none, _ => { _ = tasks.sleep(2s) })) fails :busy
+  expect tasks.limit_waits(1s, () => report_shares(Filter {}, _ => {
+    _ = tasks.sleep(2s)
+  })) fails :busy
 }
 
 // Work takes no time in a scene, so a sleep stands in for another reader's long report.
