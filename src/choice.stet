@@ -1,12 +1,22 @@
 // Decides which requests a report is about.
-import ./span { Operation, Span }
+import ./span { Operation, Span, Time }
 import ./tree { is_complete, Tree }
 
 // What a request's root has to be. A field that's none lets every root through.
-pub data Filter { operation: Operation? = none }
+pub data Filter {
+  operation: Operation? = none,
+  from: Time? = none,  // It starts at or after this,
+  to: Time? = none,    // and before this.
+  min: Time? = none,   // It lasts at least this long,
+  max: Time? = none,   // and at most this long.
+}
 
 fn Filter.passes(self, root: Span) -> Bool {
   if @operation is some(operation) and root.operation != operation { return false }
+  if @from is some(from) and root.start < from { return false }
+  if @to is some(to) and root.start >= to { return false }
+  if @min is some(least) and root.duration() < least { return false }
+  if @max is some(most) and root.duration() > most { return false }
   true
 }
 
@@ -51,5 +61,8 @@ pub spec fn passes_filter(tree: Tree, filter: Filter) -> Bool {
 
 // This mustn't call `Filter.passes`, which it checks.
 spec fn meets(root: Span, filter: Filter) -> Bool {
-  filter.operation is none or root.operation == filter.operation
+  (filter.operation is none or root.operation == filter.operation)
+    and (filter.from else root.start) <= root.start < (filter.to else root.start + 1)
+    and root.start + (filter.min else 0) <= root.end
+    and (filter.max is none or root.end <= root.start + (filter.max else 0))
 }

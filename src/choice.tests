@@ -27,3 +27,17 @@ test "a conflicting trace is skipped, even with one root" {
   expect sift([[sample(1, none, 0, 10), sample(2, 1, 0, 5), sample(2, 1, 0, 6)]], Filter {})
     == ([], 1)
 }
+
+test "one and the same root has to pass every filter" {
+  traces: List<List<Span>> = [[sample(1, none, 0, 50, "home"), sample(2, none, 90, 95, "search")]]
+  expect sift(traces, Filter { from: 90, max: 5, operation: named("search") }) == ([], 1)
+  expect sift(traces, Filter { from: 90, min: 50 }) == ([], 0)
+  expect sift(traces, Filter { from: 90, operation: named("home") }) == ([], 0)
+}
+
+test "a root can start at the latest time, unless there's a `to`" {
+  latest = Int.max_value()
+  traces: List<List<Span>> = [[sample(1, none, latest, latest)]]
+  expect sift(traces, Filter { from: latest, max: 0 }) == ([0], 0)
+  expect sift(traces, Filter { to: latest }) == ([], 0)
+}

@@ -222,6 +222,44 @@ test "a reader gets each operation's share of many requests" with scenarios {
   })
 }
 
+// Starts a server that has four complete requests. Trace e is partial, and f has no root.
+fn with_requests(scenario: fn()) {
+  scenarios.run(main, settings: ["--listen", "127.0.0.1:8090"], () => {
+    report("c", [
+      "1 - 2000 2100 web home",
+      "2 1 2000 2051 cart load",
+      "3 1 2050 2100 pay charge",
+      "4 1 2100 2900 db lock",
+    ])
+    report("b", ["1 - 1000 1500 web home", "2 1 1000 1450 cart load", "3 2 1020 1420 db lock"])
+    report("a", ["1 - 0 100 web home", "2 1 0 60 cart load"])
+    report("d", ["1 - 3000 3300 api search", "2 1 3000 3060 cart load"])
+    report("e", ["1 - 4000 4900 web home", "3 2 4000 4800 db lock"])
+    report("f", ["2 1 0 9 cart load"])
+    scenario()
+  })
+}
+
+fn ask(request: Str) -> List<Text> { send("reader", "{request}\n").lines().map(line => copy line) }
+
+test "the shares can be of a window, or of some durations" with scenarios {
+  with_requests(() => {
+    expect ask("SHARES from=1000 to=3000") == [
+      "OK 4 requests=2 skipped=1 total=600",
+      "66.7% 400 1 db lock",
+      "16.7% 100 2 cart load",
+      "8.3% 50 1 pay charge",
+      "8.3% 50 1 web home",
+    ]
+
+    expect ask("SHARES max=300 min=300")
+      == ["OK 2 requests=1 skipped=1 total=300", "80.0% 240 1 api search", "20.0% 60 1 cart load"]
+    expect ask("SHARES min=501 web home") == ["OK 0 requests=0 skipped=2 total=0"]
+    expect ask("SHARES mni=5") == ["ERR bad_option"]
+    expect ask("SHARES from=0 to=0") == ["OK 0 requests=0 skipped=1 total=0"]
+  })
+}
+
 test "the shortest and the longest requests can be added up" with scenarios {
   with_server(() => {
     report("t", ["1 - 7 7 web home"])

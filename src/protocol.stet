@@ -17,8 +17,7 @@ pub fn parse(line: [u8]) -> Request fails Refusal {
     "SPAN" => parse_span(arguments)
     "TREE" => :tree(parse_trace(arguments))
     "PATH" => :path(parse_trace(arguments))
-    "SHARES" if arguments.is_empty() => :shares(Filter {})
-    "SHARES" => :shares(Filter { operation: parse_operation(arguments) })
+    "SHARES" => parse_shares(arguments)
     else => fail Refusal.unknown_command
   }
 }
@@ -32,6 +31,53 @@ fn parse_span(arguments: [[u8]]) -> Request {
 
   parent_id: SpanId? = if parent == "-" { none } else { parse_id(parent) }
   :span(parse_name(trace), Span { id: parse_id(id), parent: parent_id, start, end, operation })
+}
+
+fn parse_shares(arguments: [[u8]]) -> Request {
+  (options, rest) = split_options(arguments)
+  filter = parse_options(options)
+  :shares(Filter { ..filter, operation: parse_root(rest) })
+}
+
+// Returns the leading words that have an `=`, and the words after those and one `--`.
+fn split_options(arguments: [[u8]]) -> ([[u8]], [[u8]]) {
+  count = arguments.find_where(word => not word.has('=')) else arguments.size
+  has_separator = arguments.get(count) is some(word) and word == "--"
+  (arguments[..count], arguments[count + Int(has_separator)..])
+}
+
+fn parse_options(words: [[u8]]) -> Filter {
+  var filter = Filter {}
+  for word in words {
+    (name, some(value)) = word.cut('=') else fail Refusal.bad_option
+    match name {
+      "from" => set_once(edit filter.from, time_in(value))
+      "to" => set_once(edit filter.to, time_in(value))
+      "min" => set_once(edit filter.min, time_in(value))
+      "max" => set_once(edit filter.max, time_in(value))
+      else => fail Refusal.bad_option
+    }
+  }
+
+  if is_backward(filter.from, filter.to) or is_backward(filter.min, filter.max) {
+    fail Refusal.bad_option
+  }
+
+  filter
+}
+
+// `parsed` is none if the option's value was malformed or out of range.
+fn set_once<T: Plain>(edit option: T?, parsed: T?) {
+  if option is not none or parsed is none { fail Refusal.bad_option }
+  option = parsed
+}
+
+fn is_backward(first: Time?, second: Time?) -> Bool {
+  first is some(low) and second is some(high) and low > high
+}
+
+fn parse_root(words: [[u8]]) -> Operation? {
+  if words.is_empty() { none } else { parse_operation(words) }
 }
 
 fn parse_trace(arguments: [[u8]]) -> Name {
@@ -57,7 +103,6 @@ fn parse_id(word: [u8]) -> SpanId {
   SpanId.of(number) else fail Refusal.bad_id
 }
 
-fn parse_time(word: [u8]) -> Time {
-  number = word.parse_digits(10) else fail Refusal.bad_time
-  Time.of(number) else fail Refusal.bad_time
-}
+fn parse_time(word: [u8]) -> Time { time_in(word) else fail Refusal.bad_time }
+
+fn time_in(word: [u8]) -> Time? { Time.of(try word.parse_digits(10)) }

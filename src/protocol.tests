@@ -65,3 +65,29 @@ expect parse(concat(["SPAN t 1 - 0 9 a ", [0xff]])) fails :bad_name
 test "no arguments make the parser panic" (arguments: List<u8>) {
   _ = parse(concat(["SPAN t 1 ", arguments])) catch _ { return }
 }
+
+test "options come in any order, before the root" {
+  operation = Operation { service: "web", name: "GET /?min=1" }
+  expect parse("SHARES max=9223372036854775807 to=02 min=0 from=2 web GET /?min=1")
+    == :shares(Filter { operation, from: 2, to: 2, min: 0, max: Int.max_value() })
+}
+
+test "one -- ends the options" {
+  service: Name = each("k=v", "min=1", "--", "web")
+  operation = Operation { service, name: "--" }
+  expect parse("SHARES -- {service} --") == :shares(Filter { operation })
+  expect parse("SHARES min=3 -- {service} --") == :shares(Filter { operation, min: 3 })
+}
+
+expect parse("SHARES --") == parse("SHARES")
+expect parse(each("SHARES -- web", "SHARES -- min=1", "SHARES min=1 web")) fails :bad_arguments
+
+test "a bad option is refused, whatever follows it" {
+  options = each("mni=5", "MIN=5", "=", "=5", "min=1 min=1", "from=2 to=1", "max=1 min=2")
+  expect parse("SHARES {options} {each("", "web", "web home", "web \u{1b}")}") fails :bad_option
+}
+
+test "an option's time is written as a span's is" {
+  value = each("", "-1", "+1", "1.5", "1ms", "1=1", "9223372036854775808")
+  expect parse("SHARES {each("from", "to", "min", "max")}={value}") fails :bad_option
+}

@@ -2,6 +2,7 @@
 pub type Refusal =
   | unknown_command  // This also closes the connection.
   | bad_arguments    // There are too few words, or too many.
+  | bad_option       // A report's option is unknown, repeated, malformed or out of range.
   | bad_name         // A name is too long, isn't UTF-8 or has a control character.
   | bad_id           // A span's id isn't a nonzero 64-bit number in hex.
   | bad_time         // A time isn't a whole number in range, or a span ends before it starts.
