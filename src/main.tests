@@ -260,6 +260,39 @@ test "the shares can be of a window, or of some durations" with scenarios {
   })
 }
 
+test "a reader gets the requests, slowest first" with scenarios {
+  with_requests(() => {
+    expect ask("REQUESTS") == [
+      "OK 4 requests=4 skipped=2 total=1000",
+      "500 1000 b web home",
+      "300 3000 d api search",
+      "100 0 a web home",
+      "100 2000 c web home",
+    ]
+
+    expect ask("REQUESTS limit=1 web home")
+      == ["OK 1 requests=3 skipped=2 total=700", "500 1000 b web home"]
+  })
+}
+
+test "a window leaves out its end, and a range of durations doesn't" with scenarios {
+  with_requests(() => {
+    expect ask("REQUESTS from=1000 to=3000")
+      == ["OK 2 requests=2 skipped=1 total=600", "500 1000 b web home", "100 2000 c web home"]
+    expect ask("REQUESTS max=300 min=300")
+      == ["OK 1 requests=1 skipped=1 total=300", "300 3000 d api search"]
+  })
+}
+
+test "a name can have an =, and a request can take no time" with scenarios {
+  with_requests(() => {
+    report("g", ["1 - 7 7 k=v GET /?min=1"])
+    expect ask("REQUESTS -- k=v GET /?min=1")
+      == ["OK 1 requests=1 skipped=1 total=0", "0 7 g k=v GET /?min=1"]
+    expect ask("SHARES k=v GET /?min=1") == ["ERR bad_option"]
+  })
+}
+
 test "the shortest and the longest requests can be added up" with scenarios {
   with_server(() => {
     report("t", ["1 - 7 7 web home"])

@@ -7,7 +7,16 @@ pub type Request =
   | span(trace: Name, span: Span)
   | tree(trace: Name)
   | path(trace: Name)
-  | shares(filter: Filter)
+  | report(kind: Report, filter: Filter)
+
+pub type Report = shares | requests(limit: Limit)
+
+// The most lines that a report lists.
+pub type Limit = Int where 1 <= it <= 1_000
+
+const default_limit = 20
+
+data Options { filter: Filter, limit: Limit? }
 
 pub fn parse(line: [u8]) -> Request fails Refusal {
   words = line.words().list()
@@ -18,6 +27,7 @@ pub fn parse(line: [u8]) -> Request fails Refusal {
     "TREE" => :tree(parse_trace(arguments))
     "PATH" => :path(parse_trace(arguments))
     "SHARES" => parse_shares(arguments)
+    "REQUESTS" => parse_requests(arguments)
     else => fail Refusal.unknown_command
   }
 }
@@ -34,9 +44,16 @@ fn parse_span(arguments: [[u8]]) -> Request {
 }
 
 fn parse_shares(arguments: [[u8]]) -> Request {
-  (options, rest) = split_options(arguments)
-  filter = parse_options(options)
-  :shares(Filter { ..filter, operation: parse_root(rest) })
+  (words, rest) = split_options(arguments)
+  Options { filter, limit } = parse_options(words)
+  if limit is not none { fail Refusal.bad_option }
+  :report(:shares, Filter { ..filter, operation: parse_root(rest) })
+}
+
+fn parse_requests(arguments: [[u8]]) -> Request {
+  (words, rest) = split_options(arguments)
+  Options { filter, limit } = parse_options(words)
+  :report(:requests(limit else default_limit), Filter { ..filter, operation: parse_root(rest) })
 }
 
 // Returns the leading words that have an `=`, and the words after those and one `--`.
@@ -46,8 +63,8 @@ fn split_options(arguments: [[u8]]) -> ([[u8]], [[u8]]) {
   (arguments[..count], arguments[count + Int(has_separator)..])
 }
 
-fn parse_options(words: [[u8]]) -> Filter {
-  var filter = Filter {}
+fn parse_options(words: [[u8]]) -> Options {
+  var filter = Filter {}, limit: Limit? = none
   for word in words {
     (name, some(value)) = word.cut('=') else fail Refusal.bad_option
     match name {
@@ -55,6 +72,7 @@ fn parse_options(words: [[u8]]) -> Filter {
       "to" => set_once(edit filter.to, time_in(value))
       "min" => set_once(edit filter.min, time_in(value))
       "max" => set_once(edit filter.max, time_in(value))
+      "limit" => set_once(edit limit, limit_in(value))
       else => fail Refusal.bad_option
     }
   }
@@ -63,7 +81,7 @@ fn parse_options(words: [[u8]]) -> Filter {
     fail Refusal.bad_option
   }
 
-  filter
+  Options { filter, limit }
 }
 
 // `parsed` is none if the option's value was malformed or out of range.
@@ -106,3 +124,5 @@ fn parse_id(word: [u8]) -> SpanId {
 fn parse_time(word: [u8]) -> Time { time_in(word) else fail Refusal.bad_time }
 
 fn time_in(word: [u8]) -> Time? { Time.of(try word.parse_digits(10)) }
+
+fn limit_in(word: [u8]) -> Limit? { Limit.of(try word.parse_digits(10)) }

@@ -33,7 +33,7 @@ test "a name can have 256 bytes" {
   name: Name = "é".repeat(128)
   expect parse("PATH {name}") == :path(name)
   expect parse("SHARES {name} {name}")
-    == :shares(Filter { operation: Operation { service: name, name } })
+    == :report(:shares, Filter { operation: Operation { service: name, name } })
   expect parse("PATH {name}x") fails :bad_name
 }
 
@@ -69,14 +69,14 @@ test "no arguments make the parser panic" (arguments: List<u8>) {
 test "options come in any order, before the root" {
   operation = Operation { service: "web", name: "GET /?min=1" }
   expect parse("SHARES max=9223372036854775807 to=02 min=0 from=2 web GET /?min=1")
-    == :shares(Filter { operation, from: 2, to: 2, min: 0, max: Int.max_value() })
+    == :report(:shares, Filter { operation, from: 2, to: 2, min: 0, max: Int.max_value() })
 }
 
 test "one -- ends the options" {
   service: Name = each("k=v", "min=1", "--", "web")
   operation = Operation { service, name: "--" }
-  expect parse("SHARES -- {service} --") == :shares(Filter { operation })
-  expect parse("SHARES min=3 -- {service} --") == :shares(Filter { operation, min: 3 })
+  expect parse("SHARES -- {service} --") == :report(:shares, Filter { operation })
+  expect parse("SHARES min=3 -- {service} --") == :report(:shares, Filter { operation, min: 3 })
 }
 
 expect parse("SHARES --") == parse("SHARES")
@@ -84,10 +84,17 @@ expect parse(each("SHARES -- web", "SHARES -- min=1", "SHARES min=1 web")) fails
 
 test "a bad option is refused, whatever follows it" {
   options = each("mni=5", "MIN=5", "=", "=5", "min=1 min=1", "from=2 to=1", "max=1 min=2")
-  expect parse("SHARES {options} {each("", "web", "web home", "web \u{1b}")}") fails :bad_option
+  rest = each("", "web", "web home", "web \u{1b}")
+  expect parse("{each("SHARES", "REQUESTS")} {options} {rest}") fails :bad_option
 }
 
 test "an option's time is written as a span's is" {
   value = each("", "-1", "+1", "1.5", "1ms", "1=1", "9223372036854775808")
   expect parse("SHARES {each("from", "to", "min", "max")}={value}") fails :bad_option
 }
+
+expect parse("REQUESTS") == :report(:requests(20), Filter {})
+expect parse("REQUESTS limit=1") == :report(:requests(1), Filter {})
+expect parse("REQUESTS limit=1000 to=5") == :report(:requests(1_000), Filter { to: 5 })
+expect parse("REQUESTS limit={each("", "0", "1001", "+1", "1.0", "1 limit=1")}") fails :bad_option
+expect parse("SHARES limit=20 {each("", "web")}") fails :bad_option

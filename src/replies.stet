@@ -1,6 +1,7 @@
 // Words the answers that readers get. README.md describes their columns.
 import ./critical_path { Piece }
 import ./outline { Row }
+import ./roster { Entry, Roster }
 import ./shares { Tally }
 import ./span { Operation, SpanId }
 import ./tree { Tree }
@@ -34,12 +35,25 @@ pub fn shares_reply(tally: Tally, skipped: Size, max_lines: Size = max_share_lin
   rest = tally.total - largest.sum(operation => tally.shares[operation].time)
   if rest > 0 { lines.push("{percent(rest, tally.total)} {rest} others") }
 
-  listing("requests={tally.requests} skipped={skipped} total={tally.total}", lines)
+  listing(report_summary(tally.requests, skipped, tally.total), lines)
 }
 
 fn share_line(tally: Tally, operation: Operation) -> Text {
   share = tally.shares[operation]
   "{percent(share.time, tally.total)} {share.time} {share.requests} {operation}"
+}
+
+pub fn requests_reply(roster: Roster, skipped: Size, limit: Size) -> Text {
+  lines = roster.leaders(limit).map(at => request_line(roster.entries[at]))
+  listing(report_summary(roster.entries.size, skipped, roster.total), lines)
+}
+
+fn request_line(entry: Entry) -> Text {
+  "{entry.root.duration()} {entry.root.start} {entry.trace} {entry.root.operation}"
+}
+
+fn report_summary(requests: Size, skipped: Size, total: i128) -> Text {
+  "requests={requests} skipped={skipped} total={total}"
 }
 
 // Rounds to the nearest tenth.

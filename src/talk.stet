@@ -7,9 +7,10 @@ import server/config
 import server/listener
 import server/slots
 import ./choice { Filter, Sieve }
-import ./protocol { Request }
+import ./protocol { Report, Request }
 import ./refusal { Refusal }
 import ./replies
+import ./roster { Roster }
 import ./shares { Tally }
 import ./span { Name, Span }
 import ./state { Shared }
@@ -52,7 +53,7 @@ fn respond(edit connection: listener.Connection, request: Request) -> Text {
 
   // Earlier replies are sent before a request waits for that, or for its turn.
   claim before listener.Connection.reserve_memory(_, _) { listener.Connection.flush returned _ }
-  claim before report_shares() { listener.Connection.flush returned _ }
+  claim before run_report() { listener.Connection.flush returned _ }
 
   // A read that can't get memory ends its connection as `:full`, whose goodbye is `ERR busy`.
   claim not listener.Connection.reserve_memory failed :full or fails listener.EndReason.full
@@ -64,9 +65,9 @@ fn respond(edit connection: listener.Connection, request: Request) -> Text {
     }
     :tree(trace_id) => replies.tree_reply(reserve_and_load(edit connection, trace_id))
     :path(trace_id) => replies.path_reply(reserve_and_load(edit connection, trace_id))
-    :shares(filter) => {
+    :report(kind, filter) => {
       connection.flush()
-      report_shares(filter, bytes => connection.reserve_memory(bytes))
+      run_report(kind, filter, bytes => connection.reserve_memory(bytes))
     }
   }
 }
@@ -95,15 +96,29 @@ fn load_tree(trace_id: Name) -> Tree {
 }
 
 // A report reads every trace, so running many at once would only slow the senders down.
-fn report_shares<E>(filter: Filter, reserve_memory: fn(Int) fails E) -> Text {
-  reply = slots.run_when_free("shares", () => 1, 30s, () => {
+fn run_report<E>(kind: Report, filter: Filter, reserve_memory: fn(Int) fails E) -> Text {
+  reply = slots.run_when_free("reports", () => 1, 30s, () => {
     reserve_memory(shared_state.read(Shared, state => state.bytes_to_report()))
-    var tally = Tally()
-    skipped = for_each_chosen(filter, (_, tree) => tally.add(tree))
-    cores.compute(() => replies.shares_reply(tally, skipped)) else fail Refusal.busy
+    build_report(kind, filter) else fail Refusal.busy
   })
 
   reply else fail Refusal.busy
+}
+
+// Sorting is done on another thread, so that senders don't wait. Returns none if it's canceled.
+fn build_report(kind: Report, filter: Filter) -> Text? {
+  match kind {
+    :shares => {
+      var tally = Tally()
+      skipped = for_each_chosen(filter, (_, tree) => tally.add(tree))
+      cores.compute(() => replies.shares_reply(tally, skipped))
+    }
+    :requests(limit) => {
+      var roster = Roster()
+      skipped = for_each_chosen(filter, (trace_id, tree) => roster.add(trace_id, tree))
+      cores.compute(() => replies.requests_reply(roster, skipped, limit))
+    }
+  }
 }
 
 // Returns the number of traces that were skipped.

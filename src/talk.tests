@@ -67,7 +67,7 @@ test "a report that runs beside senders counts the traces that stay" {
   (reply, _, _) = simulate(
     only: [],
     () => tasks.all(
-      () => report_shares(Filter {}, _ => {}),
+      () => run_report(:shares, Filter {}, _ => {}),
       () => collect("d", sample(2, 1, 0, 9)),
       () => collect("e", sample(2, 1, 0, 9)),
     ),
@@ -86,22 +86,25 @@ test "a report that runs beside senders counts the traces that stay" {
   ].has(reply.lines()[0])
 }
 
+fn each_report() -> Report { each(Report.shares, :requests(20)) }
+
 test "a report that waits 30 seconds for its turn is refused" {
+  kind = each_report()
   _ = tasks.all(
-    () => slots.run_when_free("shares", () => 1, 1s, () => tasks.sleep(40s)),
+    () => slots.run_when_free("reports", () => 1, 1s, () => tasks.sleep(40s)),
     () => {
       _ = tasks.sleep(1s)
       began = Clock.monotonic()
-      expect report_shares(Filter {}, _ => {}) fails :busy
+      expect run_report(kind, Filter {}, _ => {}) fails :busy
       expect 30s <= Clock.monotonic() - began < 31s
-      expect report_shares(Filter {}, _ => {}) == "OK 0 requests=0 skipped=0 total=0\n"
+      expect run_report(kind, Filter {}, _ => {}) == "OK 0 requests=0 skipped=0 total=0\n"
     },
   )
 }
 
 test "a report that's canceled partway, as by a shutdown, is refused" {
   collect("a", sample(1, none, 0, 9))
-  expect tasks.limit_waits(1s, () => report_shares(Filter {}, _ => {
+  expect tasks.limit_waits(1s, () => run_report(each_report(), Filter {}, _ => {
     _ = tasks.sleep(2s)
   })) fails :busy
 }
@@ -117,7 +120,7 @@ fn serve_beside_slow_report() -> u8 {
       connection => handle_connection(edit connection),
       send_goodbye,
     ),
-    () => slots.run_when_free("shares", () => 1, 1s, () => tasks.sleep(20s)),
+    () => slots.run_when_free("reports", () => 1, 1s, () => tasks.sleep(20s)),
   )
 
   0

@@ -1,0 +1,67 @@
+// Ranks requests by a time that each one has.
+import ./refusal { Refusal }
+import ./span { Name, Span }
+import ./tree { Tree }
+
+pub data Entry { time: Int, trace: Name, root: Span }
+
+pub type Roster {
+  pub readonly entries: List<Entry> = [],  // in the order that they were added
+  pub readonly total: i128 = 0,
+}
+  claim @entries.sum(entry => entry.time) == @total
+
+pub fn Roster.new() -> Roster {
+  claim result.entries.is_empty()
+
+  Roster {}
+}
+
+// The request's time is its duration.
+pub fn Roster.add(edit self, trace: Name, tree: Tree) fails Refusal {
+  claim succeeds == (tree.roots().size == 1)
+  claim if succeeds {
+    top = tree.spans[tree.roots()[0]]
+    adds_entry(old @entries, @entries, top.end - top.start, trace, top)
+  }
+
+  root = tree.root()
+  @push(Entry { time: root.duration(), trace, root })
+}
+
+fn Roster.push(edit self, take entry: Entry) {
+  @total += entry.time
+  @entries.push(entry)
+}
+
+// Returns the positions of at most `count` entries, from the most time down.
+pub fn Roster.leaders(self, count: Size) -> List<Size> {
+  claim result.size == min(count, @entries.size) and result.all_distinct(at => at)
+  claim every at in result { at < @entries.size }
+  claim every j in 0..result.size {
+    every i in 0..j { may_precede(@entries[result[i]], @entries[result[j]]) }
+  }
+
+  // No request is left out for one that should come after it.
+  claim every other in 0..@entries.size {
+    result.has(other) or every at in result { may_precede(@entries[at], @entries[other]) }
+  }
+
+  var positions: List<Size> = List.filled_by(@entries.size, at => at)
+  positions.sort_by(at => (-@entries[at].time, @entries[at].trace[..]))
+  positions.truncate(count)
+  positions
+}
+
+// The most time comes first, and a tie goes to the trace id that's first.
+spec fn may_precede(first: Entry, second: Entry) -> Bool {
+  first.time > second.time or (first.time == second.time and first.trace <= second.trace)
+}
+
+spec fn adds_entry(before: [Entry], after: [Entry], time: Int, trace: Name, root: Span) -> Bool {
+  after.last() is some(entry)
+    and after == before + [entry]
+    and entry.time == time
+    and entry.trace == trace
+    and entry.root == root
+}

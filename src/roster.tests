@@ -1,0 +1,19 @@
+import ./samples { sample }
+import ./tree { assemble }
+
+fn roster_of(durations: [(Name, Int)]) -> Roster {
+  var roster = Roster()
+  for (trace, duration) in durations { roster.add(trace, assemble([sample(1, none, 0, duration)])) }
+  roster
+}
+
+test "a tie goes to the trace id that's first, byte for byte" {
+  roster = roster_of([("é", 5), ("a", 5), ("9", 5), ("z", 6), ("10", 5), ("B", 5), ("1", 5)])
+  expect roster.leaders(6).map(at => roster.entries[at].trace) == ["z", "1", "10", "9", "B", "a"]
+}
+
+test "the shortest and the longest requests can be ranked" {
+  roster = roster_of([("a", 0), ("c", Int.max_value()), ("b", Int.max_value())])
+  expect roster.leaders(20) == [2, 1, 0]
+  expect "{roster.total}" == "18446744073709551614"
+}
