@@ -2,6 +2,12 @@
 import ./span { Operation, Span, Time }
 import ./tree { is_complete, Tree }
 
+// With `slowest`, only that part of the complete requests that pass the filter is chosen.
+pub data Choice { filter: Filter = Filter {}, slowest: Permille? = none }
+
+// Tenths of a percent.
+pub type Permille = Int where 1 <= it <= 1_000
+
 // What a request's root has to be. A field that's none lets every root through.
 pub data Filter {
   operation: Operation? = none,

@@ -284,6 +284,31 @@ test "a window leaves out its end, and a range of durations doesn't" with scenar
   })
 }
 
+test "the slow tail is rounded up" with scenarios {
+  with_requests(() => {
+    expect ask("SHARES slowest=25") == [
+      "OK 3 requests=1 skipped=2 total=500",
+      "80.0% 400 1 db lock",
+      "10.0% 50 1 cart load",
+      "10.0% 50 1 web home",
+    ]
+
+    expect ask("REQUESTS slowest=25.1")
+      == ["OK 2 requests=2 skipped=2 total=800", "500 1000 b web home", "300 3000 d api search"]
+  })
+}
+
+test "the slow tail can be of one root, where a wins the tie with c" with scenarios {
+  with_requests(() => {
+    expect ask("SHARES slowest=50 web home") == [
+      "OK 3 requests=2 skipped=2 total=600",
+      "66.7% 400 1 db lock",
+      "18.3% 110 2 cart load",
+      "15.0% 90 2 web home",
+    ]
+  })
+}
+
 test "a name can have an =, and a request can take no time" with scenarios {
   with_requests(() => {
     report("g", ["1 - 7 7 k=v GET /?min=1"])

@@ -1,5 +1,5 @@
 // Parses a line into a request. README.md describes the protocol.
-import ./choice { Filter }
+import ./choice { Choice, Filter, Permille }
 import ./refusal { Refusal }
 import ./span { Name, Operation, Span, SpanId, Time }
 
@@ -7,7 +7,7 @@ pub type Request =
   | span(trace: Name, span: Span)
   | tree(trace: Name)
   | path(trace: Name)
-  | report(kind: Report, filter: Filter)
+  | report(kind: Report, choice: Choice)
 
 pub type Report = shares | requests(limit: Limit)
 
@@ -16,7 +16,7 @@ pub type Limit = Int where 1 <= it <= 1_000
 
 const default_limit = 20
 
-data Options { filter: Filter, limit: Limit? }
+data Options { choice: Choice, limit: Limit? }
 
 pub fn parse(line: [u8]) -> Request fails Refusal {
   words = line.words().list()
@@ -45,15 +45,17 @@ fn parse_span(arguments: [[u8]]) -> Request {
 
 fn parse_shares(arguments: [[u8]]) -> Request {
   (words, rest) = split_options(arguments)
-  Options { filter, limit } = parse_options(words)
-  if limit is not none { fail Refusal.bad_option }
-  :report(:shares, Filter { ..filter, operation: parse_root(rest) })
+  var options = parse_options(words)
+  if options.limit is not none { fail Refusal.bad_option }
+  options.choice.filter.operation = parse_root(rest)
+  :report(:shares, options.choice)
 }
 
 fn parse_requests(arguments: [[u8]]) -> Request {
   (words, rest) = split_options(arguments)
-  Options { filter, limit } = parse_options(words)
-  :report(:requests(limit else default_limit), Filter { ..filter, operation: parse_root(rest) })
+  var options = parse_options(words)
+  options.choice.filter.operation = parse_root(rest)
+  :report(:requests(options.limit else default_limit), options.choice)
 }
 
 // Returns the leading words that have an `=`, and the words after those and one `--`.
@@ -64,7 +66,7 @@ fn split_options(arguments: [[u8]]) -> ([[u8]], [[u8]]) {
 }
 
 fn parse_options(words: [[u8]]) -> Options {
-  var filter = Filter {}, limit: Limit? = none
+  var filter = Filter {}, slowest: Permille? = none, limit: Limit? = none
   for word in words {
     (name, some(value)) = word.cut('=') else fail Refusal.bad_option
     match name {
@@ -72,6 +74,7 @@ fn parse_options(words: [[u8]]) -> Options {
       "to" => set_once(edit filter.to, time_in(value))
       "min" => set_once(edit filter.min, time_in(value))
       "max" => set_once(edit filter.max, time_in(value))
+      "slowest" => set_once(edit slowest, percentage_in(value))
       "limit" => set_once(edit limit, limit_in(value))
       else => fail Refusal.bad_option
     }
@@ -81,7 +84,7 @@ fn parse_options(words: [[u8]]) -> Options {
     fail Refusal.bad_option
   }
 
-  Options { filter, limit }
+  Options { choice: Choice { filter, slowest }, limit }
 }
 
 // `parsed` is none if the option's value was malformed or out of range.
@@ -126,3 +129,10 @@ fn parse_time(word: [u8]) -> Time { time_in(word) else fail Refusal.bad_time }
 fn time_in(word: [u8]) -> Time? { Time.of(try word.parse_digits(10)) }
 
 fn limit_in(word: [u8]) -> Limit? { Limit.of(try word.parse_digits(10)) }
+
+fn percentage_in(word: [u8]) -> Permille? {
+  (whole, decimals) = word.cut('.')
+  if decimals is some(digits) and digits.size != 1 { return none }
+  tenths = try (decimals else "0").parse_digits(10)
+  Permille.of((try whole.parse_digits_max(10, 100)) * 10 + tenths)
+}

@@ -33,7 +33,7 @@ test "a name can have 256 bytes" {
   name: Name = "é".repeat(128)
   expect parse("PATH {name}") == :path(name)
   expect parse("SHARES {name} {name}")
-    == :report(:shares, Filter { operation: Operation { service: name, name } })
+    == :report(:shares, Choice { filter: Filter { operation: Operation { service: name, name } } })
   expect parse("PATH {name}x") fails :bad_name
 }
 
@@ -69,14 +69,18 @@ test "no arguments make the parser panic" (arguments: List<u8>) {
 test "options come in any order, before the root" {
   operation = Operation { service: "web", name: "GET /?min=1" }
   expect parse("SHARES max=9223372036854775807 to=02 min=0 from=2 web GET /?min=1")
-    == :report(:shares, Filter { operation, from: 2, to: 2, min: 0, max: Int.max_value() })
+    == :report(:shares, Choice {
+      filter: Filter { operation, from: 2, to: 2, min: 0, max: Int.max_value() },
+    })
 }
 
 test "one -- ends the options" {
   service: Name = each("k=v", "min=1", "--", "web")
   operation = Operation { service, name: "--" }
-  expect parse("SHARES -- {service} --") == :report(:shares, Filter { operation })
-  expect parse("SHARES min=3 -- {service} --") == :report(:shares, Filter { operation, min: 3 })
+  expect parse("SHARES -- {service} --")
+    == :report(:shares, Choice { filter: Filter { operation } })
+  expect parse("SHARES min=3 -- {service} --")
+    == :report(:shares, Choice { filter: Filter { operation, min: 3 } })
 }
 
 expect parse("SHARES --") == parse("SHARES")
@@ -93,8 +97,26 @@ test "an option's time is written as a span's is" {
   expect parse("SHARES {each("from", "to", "min", "max")}={value}") fails :bad_option
 }
 
-expect parse("REQUESTS") == :report(:requests(20), Filter {})
-expect parse("REQUESTS limit=1") == :report(:requests(1), Filter {})
-expect parse("REQUESTS limit=1000 to=5") == :report(:requests(1_000), Filter { to: 5 })
+expect parse("REQUESTS") == :report(:requests(20), Choice {})
+expect parse("REQUESTS limit=1") == :report(:requests(1), Choice {})
+
+expect parse("REQUESTS limit=1000 to=5")
+  == :report(:requests(1_000), Choice { filter: Filter { to: 5 } })
+
 expect parse("REQUESTS limit={each("", "0", "1001", "+1", "1.0", "1 limit=1")}") fails :bad_option
 expect parse("SHARES limit=20 {each("", "web")}") fails :bad_option
+
+test "a percentage is read as it was written" (slowest: Permille) {
+  expected = Request.report(:shares, Choice { slowest })
+  expect parse("SHARES slowest={slowest / 10}.{slowest % 10}") == expected
+  if slowest % 10 == 0 { expect parse("SHARES slowest={slowest / 10}") == expected }
+}
+
+test "a bad percentage is refused" {
+  out_of_range = ["0", "0.0", "100.1", "101", "9223372036854775807"]
+  malformed = ["", "0.25", "1.00", "1.", ".5", "1..", "1.x", "-1", "+1", "1e1", "5%"]
+  for value in out_of_range { expect parse("SHARES slowest={value}") fails :bad_option }
+  for value in malformed { expect parse("SHARES slowest={value}") fails :bad_option }
+}
+
+expect parse("SHARES slowest=1 slowest=1") fails :bad_option

@@ -1,4 +1,5 @@
 // Ranks requests by a time that each one has.
+import ./choice { Permille }
 import ./refusal { Refusal }
 import ./span { Name, Span }
 import ./tree { Tree }
@@ -51,6 +52,24 @@ pub fn Roster.leaders(self, count: Size) -> List<Size> {
   positions.sort_by(at => (-@entries[at].time, @entries[at].trace[..]))
   positions.truncate(count)
   positions
+}
+
+// Returns the ids of that part of the requests which has the most time.
+pub fn Roster.slowest(self, part: Permille) -> List<Name> {
+  // The number is rounded up.
+  claim (result.size - 1) * 1_000 < @entries.size * part <= result.size * 1_000
+
+  // No request is left out for a faster one, or for one that loses a tie with it.
+  claim every trace in result {
+    any chosen in @entries {
+      chosen.trace == trace
+        and every other in @entries { result.has(other.trace) or may_precede(chosen, other) }
+    }
+  }
+
+  claim if @entries.all_distinct(entry => entry.trace) { result.all_distinct(trace => trace) }
+
+  @leaders((@entries.size * part).ceil_div(1_000)).map(at => @entries[at].trace)
 }
 
 // The most time comes first, and a tie goes to the trace id that's first.

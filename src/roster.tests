@@ -17,3 +17,17 @@ test "the shortest and the longest requests can be ranked" {
   expect roster.leaders(20) == [2, 1, 0]
   expect "{roster.total}" == "18446744073709551614"
 }
+
+test "the number of slowest requests is rounded up" {
+  (size, part, expected) = each(
+    (0, 1_000, 0),
+    (1, 1, 1),
+    (1_000, 1, 1),
+    (1_001, 1, 2),
+    (1_000, 999, 999),
+    (999, 999, 999),
+    (100, 70, 7),
+  )
+  roster = roster_of(List.filled_by(size, i => (Name("{i}"), i)))
+  expect roster.slowest(part) == List.filled_by(expected, i => Name("{size - 1 - i}"))
+}

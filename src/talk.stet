@@ -6,7 +6,7 @@ import tasks
 import server/config
 import server/listener
 import server/slots
-import ./choice { Filter, Sieve }
+import ./choice { Choice, Permille, Sieve }
 import ./protocol { Report, Request }
 import ./refusal { Refusal }
 import ./replies
@@ -65,9 +65,9 @@ fn respond(edit connection: listener.Connection, request: Request) -> Text {
     }
     :tree(trace_id) => replies.tree_reply(reserve_and_load(edit connection, trace_id))
     :path(trace_id) => replies.path_reply(reserve_and_load(edit connection, trace_id))
-    :report(kind, filter) => {
+    :report(kind, choice) => {
       connection.flush()
-      run_report(kind, filter, bytes => connection.reserve_memory(bytes))
+      run_report(kind, choice, bytes => connection.reserve_memory(bytes))
     }
   }
 }
@@ -96,36 +96,47 @@ fn load_tree(trace_id: Name) -> Tree {
 }
 
 // A report reads every trace, so running many at once would only slow the senders down.
-fn run_report<E>(kind: Report, filter: Filter, reserve_memory: fn(Int) fails E) -> Text {
+fn run_report<E>(kind: Report, choice: Choice, reserve_memory: fn(Int) fails E) -> Text {
   reply = slots.run_when_free("reports", () => 1, 30s, () => {
     reserve_memory(shared_state.read(Shared, state => state.bytes_to_report()))
-    build_report(kind, filter) else fail Refusal.busy
+    build_report(kind, choice) else fail Refusal.busy
   })
 
   reply else fail Refusal.busy
 }
 
 // Sorting is done on another thread, so that senders don't wait. Returns none if it's canceled.
-fn build_report(kind: Report, filter: Filter) -> Text? {
+fn build_report(kind: Report, choice: Choice) -> Text? {
   match kind {
     :shares => {
       var tally = Tally()
-      skipped = for_each_chosen(filter, (_, tree) => tally.add(tree))
+      skipped = for_each_chosen(choice, (_, tree) => tally.add(tree))
       cores.compute(() => replies.shares_reply(tally, skipped))
     }
     :requests(limit) => {
       var roster = Roster()
-      skipped = for_each_chosen(filter, (trace_id, tree) => roster.add(trace_id, tree))
+      skipped = for_each_chosen(choice, (trace_id, tree) => roster.add(trace_id, tree))
       cores.compute(() => replies.requests_reply(roster, skipped, limit))
     }
   }
 }
 
 // Returns the number of traces that were skipped.
-fn for_each_chosen(filter: Filter, count: fn(Name, Tree) fails Refusal) -> Size {
-  var sieve = Sieve(filter)
-  sift(shared_state.read(Shared, state => state.trace_ids()), edit sieve, count)
+fn for_each_chosen(choice: Choice, count: fn(Name, Tree) fails Refusal) -> Size {
+  var sieve = Sieve(choice.filter)
+  var trace_ids = shared_state.read(Shared, state => state.trace_ids())
+  if choice.slowest is some(part) { trace_ids = find_slowest(trace_ids, edit sieve, part) }
+
+  // The slowest go through the sieve again, since they may have changed since they were ranked.
+  sift(trace_ids, edit sieve, count)
   sieve.skipped
+}
+
+// There's no room to keep the trees until they've all been ranked, so this returns only ids.
+fn find_slowest(trace_ids: [Name], edit sieve: Sieve, part: Permille) -> List<Name> {
+  var roster = Roster()
+  sift(trace_ids, edit sieve, (trace_id, tree) => roster.add(trace_id, tree))
+  cores.compute(() => roster.slowest(part)) else fail Refusal.busy
 }
 
 // Other connections run between one trace and the next, and may drop some that are still to come.

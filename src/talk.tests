@@ -1,5 +1,6 @@
 import runtime
 import server/scenarios { wait, write_bytes }
+import ./choice { Filter }
 import ./samples { Few, sample }
 import ./state { Limits }
 
@@ -67,7 +68,7 @@ test "a report that runs beside senders counts the traces that stay" {
   (reply, _, _) = simulate(
     only: [],
     () => tasks.all(
-      () => run_report(:shares, Filter {}, _ => {}),
+      () => run_report(:shares, Choice {}, _ => {}),
       () => collect("d", sample(2, 1, 0, 9)),
       () => collect("e", sample(2, 1, 0, 9)),
     ),
@@ -95,16 +96,16 @@ test "a report that waits 30 seconds for its turn is refused" {
     () => {
       _ = tasks.sleep(1s)
       began = Clock.monotonic()
-      expect run_report(kind, Filter {}, _ => {}) fails :busy
+      expect run_report(kind, Choice {}, _ => {}) fails :busy
       expect 30s <= Clock.monotonic() - began < 31s
-      expect run_report(kind, Filter {}, _ => {}) == "OK 0 requests=0 skipped=0 total=0\n"
+      expect run_report(kind, Choice {}, _ => {}) == "OK 0 requests=0 skipped=0 total=0\n"
     },
   )
 }
 
 test "a report that's canceled partway, as by a shutdown, is refused" {
   collect("a", sample(1, none, 0, 9))
-  expect tasks.limit_waits(1s, () => run_report(each_report(), Filter {}, _ => {
+  expect tasks.limit_waits(1s, () => run_report(each_report(), Choice {}, _ => {
     _ = tasks.sleep(2s)
   })) fails :busy
 }
