@@ -309,6 +309,48 @@ test "the slow tail can be of one root, where a wins the tie with c" with scenar
   })
 }
 
+test "a reader gets the requests that waited for an operation" with scenarios {
+  with_requests(() => {
+    expect ask("BLAMED cart load") == [
+      "OK 4 requests=4 skipped=2 total=220",
+      "60 100 0 a web home",
+      "60 300 3000 d api search",
+      "50 500 1000 b web home",
+      "50 100 2000 c web home",
+    ]
+
+    // Only time on the path counts, so c's lock doesn't.
+    expect ask("BLAMED db lock")
+      == ["OK 1 requests=1 skipped=2 total=400", "400 500 1000 b web home"]
+    expect ask("BLAMED slowest=50 limit=1 cart load")
+      == ["OK 1 requests=2 skipped=2 total=110", "60 300 3000 d api search"]
+    expect ask("BLAMED slowest=50 pay charge") == ["OK 0 requests=0 skipped=2 total=0"]
+  })
+}
+
+test "a report follows traces that become complete or conflicting" with scenarios {
+  with_requests(() => {
+    report("e", ["2 1 4000 4850 cart load"])
+    report("b", ["3 2 1020 1421 db lock"])
+    expect ask("BLAMED db lock")
+      == ["OK 1 requests=1 skipped=2 total=800", "800 900 4000 e web home"]
+  })
+}
+
+test "a report that's refused leaves the connection open" with scenarios {
+  with_requests(() => {
+    expect ask("SHARES slowest=0") == ["ERR bad_option"]
+    expect ask("SHARES slowest=0.25") == ["ERR bad_option"]
+    expect ask("SHARES limit=5") == ["ERR bad_option"]
+    expect ask("REQUESTS limit=1001") == ["ERR bad_option"]
+    expect ask("REQUESTS min=1 min=1") == ["ERR bad_option"]
+    expect ask("REQUESTS from=2 to=1") == ["ERR bad_option"]
+    expect ask("REQUESTS mni=5 web home") == ["ERR bad_option"]
+    expect ask("BLAMED min=5") == ["ERR bad_arguments"]
+    expect ask("REQUESTS min=5 web") == ["ERR bad_arguments"]
+  })
+}
+
 test "a name can have an =, and a request can take no time" with scenarios {
   with_requests(() => {
     report("g", ["1 - 7 7 k=v GET /?min=1"])

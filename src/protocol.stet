@@ -9,7 +9,7 @@ pub type Request =
   | path(trace: Name)
   | report(kind: Report, choice: Choice)
 
-pub type Report = shares | requests(limit: Limit)
+pub type Report = shares | requests(limit: Limit) | blamed(operation: Operation, limit: Limit)
 
 // The most lines that a report lists.
 pub type Limit = Int where 1 <= it <= 1_000
@@ -28,6 +28,7 @@ pub fn parse(line: [u8]) -> Request fails Refusal {
     "PATH" => :path(parse_trace(arguments))
     "SHARES" => parse_shares(arguments)
     "REQUESTS" => parse_requests(arguments)
+    "BLAMED" => parse_blamed(arguments)
     else => fail Refusal.unknown_command
   }
 }
@@ -56,6 +57,12 @@ fn parse_requests(arguments: [[u8]]) -> Request {
   var options = parse_options(words)
   options.choice.filter.operation = parse_root(rest)
   :report(:requests(options.limit else default_limit), options.choice)
+}
+
+fn parse_blamed(arguments: [[u8]]) -> Request {
+  (words, rest) = split_options(arguments)
+  options = parse_options(words)
+  :report(:blamed(parse_operation(rest), options.limit else default_limit), options.choice)
 }
 
 // Returns the leading words that have an `=`, and the words after those and one `--`.

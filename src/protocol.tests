@@ -89,7 +89,7 @@ expect parse(each("SHARES -- web", "SHARES -- min=1", "SHARES min=1 web")) fails
 test "a bad option is refused, whatever follows it" {
   options = each("mni=5", "MIN=5", "=", "=5", "min=1 min=1", "from=2 to=1", "max=1 min=2")
   rest = each("", "web", "web home", "web \u{1b}")
-  expect parse("{each("SHARES", "REQUESTS")} {options} {rest}") fails :bad_option
+  expect parse("{each("SHARES", "REQUESTS", "BLAMED")} {options} {rest}") fails :bad_option
 }
 
 test "an option's time is written as a span's is" {
@@ -120,3 +120,11 @@ test "a bad percentage is refused" {
 }
 
 expect parse("SHARES slowest=1 slowest=1") fails :bad_option
+
+test "BLAMED's operation isn't a filter on the root" {
+  operation = Operation { service: "db", name: "lock row" }
+  expect parse("BLAMED db lock row") == :report(:blamed(operation, 20), Choice {})
+  expect parse("BLAMED limit=3 -- db lock row") == :report(:blamed(operation, 3), Choice {})
+}
+
+expect parse(each("BLAMED", "BLAMED --", "BLAMED db")) fails :bad_arguments

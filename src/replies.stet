@@ -48,6 +48,13 @@ pub fn requests_reply(roster: Roster, skipped: Size, limit: Size) -> Text {
   listing(report_summary(roster.entries.size, skipped, roster.total), lines)
 }
 
+pub fn blamed_reply(roster: Roster, skipped: Size, limit: Size) -> Text {
+  lines = roster.leaders(limit).map(at => blamed_line(roster.entries[at]))
+  listing(report_summary(roster.entries.size, skipped, roster.total), lines)
+}
+
+fn blamed_line(entry: Entry) -> Text { "{entry.time} {request_line(entry)}" }
+
 fn request_line(entry: Entry) -> Text {
   "{entry.root.duration()} {entry.root.start} {entry.trace} {entry.root.operation}"
 }

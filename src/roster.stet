@@ -1,7 +1,9 @@
 // Ranks requests by a time that each one has.
 import ./choice { Permille }
+import ./critical_path
 import ./refusal { Refusal }
-import ./span { Name, Span }
+import ./shares { time_of }
+import ./span { Name, Operation, Span }
 import ./tree { Tree }
 
 pub data Entry { time: Int, trace: Name, root: Span }
@@ -28,6 +30,24 @@ pub fn Roster.add(edit self, trace: Name, tree: Tree) fails Refusal {
 
   root = tree.root()
   @push(Entry { time: root.duration(), trace, root })
+}
+
+// The request's time is the operation's on its path, and it's left out if there's none.
+pub fn Roster.add_blamed(edit self, operation: Operation, trace: Name, tree: Tree) fails Refusal {
+  claim succeeds == (tree.roots().size == 1)
+  claim if succeeds and critical_path.find(tree) returns path {
+    if path.any(piece => tree.spans[piece.span].operation == operation) {
+      top = tree.spans[tree.roots()[0]]
+      adds_entry(old @entries, @entries, time_of(operation, tree, path), trace, top)
+    } else {
+      @entries == old @entries
+    }
+  }
+
+  time = critical_path.find(tree)
+    .filter(piece => tree.spans[piece.span].operation == operation)
+    .sum(piece => piece.length())
+  if time > 0 { @push(Entry { time, trace, root: tree.root() }) }
 }
 
 fn Roster.push(edit self, take entry: Entry) {

@@ -1,4 +1,4 @@
-import ./samples { sample }
+import ./samples { named, sample }
 import ./tree { assemble }
 
 fn roster_of(durations: [(Name, Int)]) -> Roster {
@@ -30,4 +30,19 @@ test "the number of slowest requests is rounded up" {
   )
   roster = roster_of(List.filled_by(size, i => (Name("{i}"), i)))
   expect roster.slowest(part) == List.filled_by(expected, i => Name("{size - 1 - i}"))
+}
+
+test "an operation's pieces add up, and its request is listed once" {
+  root = sample(1, none, 0, 100, "home")
+  tree = assemble([root, sample(2, 1, 0, 30, "query"), sample(3, 1, 50, 90, "query")])
+  (name, time) = each(("query", 70), ("home", 30))
+  var roster = Roster()
+  roster.add_blamed(named(name), "t", tree)
+  expect roster.entries == [Entry { time, trace: "t", root }]
+}
+
+test "a request that takes no time blames nothing, not even its root" {
+  var roster = Roster()
+  roster.add_blamed(named("home"), "t", assemble([sample(1, none, 7, 7, "home")]))
+  expect roster.entries.is_empty()
 }

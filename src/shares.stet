@@ -115,7 +115,7 @@ spec fn adds_path(
   }
 }
 
-spec fn time_of(operation: Operation, tree: Tree, path: [Piece]) -> Int {
+pub spec fn time_of(operation: Operation, tree: Tree, path: [Piece]) -> Int {
   claim result >= 0
 
   path.sum(piece => if tree.spans.get(piece.span)?.operation == operation {

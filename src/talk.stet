@@ -118,6 +118,11 @@ fn build_report(kind: Report, choice: Choice) -> Text? {
       skipped = for_each_chosen(choice, (trace_id, tree) => roster.add(trace_id, tree))
       cores.compute(() => replies.requests_reply(roster, skipped, limit))
     }
+    :blamed(operation, limit) => {
+      var roster = Roster()
+      skipped = for_each_chosen(choice, (id, tree) => roster.add_blamed(operation, id, tree))
+      cores.compute(() => replies.blamed_reply(roster, skipped, limit))
+    }
   }
 }
 

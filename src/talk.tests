@@ -1,7 +1,7 @@
 import runtime
 import server/scenarios { wait, write_bytes }
 import ./choice { Filter }
-import ./samples { Few, sample }
+import ./samples { Few, named, sample }
 import ./state { Limits }
 
 // It keeps three traces, and remembers one dropped id.
@@ -87,7 +87,9 @@ test "a report that runs beside senders counts the traces that stay" {
   ].has(reply.lines()[0])
 }
 
-fn each_report() -> Report { each(Report.shares, :requests(20)) }
+fn each_report() -> Report {
+  each(Report.shares, :requests(20), :blamed(named("work"), 20))
+}
 
 test "a report that waits 30 seconds for its turn is refused" {
   kind = each_report()
