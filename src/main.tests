@@ -2,7 +2,9 @@
 import random
 import tasks
 import server/scenarios { checkpoint, close, run_command, send_sigterm, wait, write_bytes }
-import ./samples { rooted, Sketch, tangled }
+import ./choice { Permille }
+import ./report_model { Query, read_trace }
+import ./samples { Few, rooted, sample, Sketch, tangled }
 import ./span { Span }
 
 fn with_server(scenario: fn()) {
@@ -222,9 +224,13 @@ test "a reader gets each operation's share of many requests" with scenarios {
   })
 }
 
+fn with_default_limits(scenario: fn()) {
+  scenarios.run(main, settings: ["--listen", "127.0.0.1:8090"], scenario)
+}
+
 // Starts a server that has four complete requests. Trace e is partial, and f has no root.
 fn with_requests(scenario: fn()) {
-  scenarios.run(main, settings: ["--listen", "127.0.0.1:8090"], () => {
+  with_default_limits(() => {
     report("c", [
       "1 - 2000 2100 web home",
       "2 1 2000 2051 cart load",
@@ -357,6 +363,66 @@ test "a name can have an =, and a request can take no time" with scenarios {
     expect ask("REQUESTS -- k=v GET /?min=1")
       == ["OK 1 requests=1 skipped=1 total=0", "0 7 g k=v GET /?min=1"]
     expect ask("SHARES k=v GET /?min=1") == ["ERR bad_option"]
+  })
+}
+
+// Makes complete requests that often tie, and some traces with any links at all.
+fn draw_traces(edit rng: random.Rng) -> List<List<Span>> {
+  List.filled_by(12, _ => {
+    sketches = List.filled_by(1 + rng.below(4), _ => Sketch {
+      id: Few(rng.below(4)),
+      parent: Few(rng.below(4)),
+      start: Few(rng.below(4)),
+      length: Few(rng.below(8)),
+      is_read: rng.below(2) == 0,
+    })
+
+    if rng.below(3) == 0 { return tangled(sketches) }
+    var spans = rooted(sketches)
+    start = rng.below(4)
+    name = if rng.below(2) == 0 { "home" } else { "read" }
+    spans[0] = sample(1, none, start, start + rng.below(8), name)
+    spans
+  })
+}
+
+fn draw_query(edit rng: random.Rng, slowest: Permille) -> Query {
+  (from, least) = (rng.below(3), rng.below(5))
+  var bounds: List<(Text, Int)> = [("from", from), ("to", from + rng.below(4))]
+  bounds.append([("min", least), ("max", least + rng.below(5))])
+  bounds.retain(_ => rng.below(3) == 0)
+  rng.shuffle(edit bounds)
+  tenths: List<Int?> = [none, slowest, 1 + rng.below(1_000)]
+  Query { bounds, root: none, tenths: tenths[rng.below(3)] }
+}
+
+test "the reports agree with a model, and with PATH" (seed: u64, slowest: Permille) with scenarios {
+  with_default_limits(() => {
+    var rng = random.new(seed), lines = List<Text>()
+    drawn = draw_traces(edit rng)
+    for id, spans in drawn {
+      lines.append(spans.map(span => "SPAN {id} {span_words(span)}\n"))
+    }
+
+    rng.shuffle(edit lines)
+    expect send("service", lines.join("")) == "OK\n".repeat(lines.size)
+
+    traces =
+      List.filled_by(drawn.size, id => { read_trace("{id}", ask("TREE {id}"), ask("PATH {id}")) })
+
+    for _ in 0..3 {
+      query = draw_query(edit rng, slowest)
+      limit = 1 + rng.below(10)
+      for operation in ["app home", "app read", "app write"] {
+        expect ask("BLAMED limit={limit} {query.words()} {operation}")
+          == query.blamed(traces, operation, limit)
+      }
+
+      for asked in [query, Query { ..query, root: "app read" }] {
+        expect ask("SHARES {asked.words()}") == asked.shares(traces)
+        expect ask("REQUESTS limit={limit} {asked.words()}") == asked.requests(traces, limit)
+      }
+    }
   })
 }
 
