@@ -2,6 +2,7 @@ import runtime
 import server/scenarios { wait, write_bytes }
 import ./choice { Filter }
 import ./samples { Few, named, sample }
+import ./span { Time }
 import ./state { Limits }
 
 // It keeps three traces, and remembers one dropped id.
@@ -87,6 +88,84 @@ test "a report that runs beside senders counts the traces that stay" {
   ].has(reply.lines()[0])
 }
 
+// The slowest two of three requests are chosen, and `change` runs before the second is read again.
+// Returns the counted requests' ids and durations, and the number that were skipped.
+fn count_slowest_around(change: fn()) -> (List<Text>, Int) {
+  for (trace_id, end) in [("b", 8), ("a", 9), ("c", 7)] {
+    collect(trace_id, sample(1, none, 0, end))
+  }
+
+  var counted = List<Text>()
+  skipped = for_each_chosen(
+    Choice { filter: Filter { min: 5 }, slowest: 500 },
+    (trace_id, tree) => {
+      if counted.is_empty() { change() }
+      counted.push("{trace_id} {tree.root().duration()}")
+    },
+  )
+
+  (counted, skipped)
+}
+
+fn send_root(trace_id: Name, end: Time) {
+  collect(trace_id, sample(1, none, 0, end)) catch _ { panic("a span was refused") }
+}
+
+test "a slow request that stops being complete during a report is skipped" {
+  span = each(sample(3, 2, 0, 1), sample(1, none, 0, 20), sample(2, none, 0, 1))
+  expect count_slowest_around(() => { expect answer_to("b", span) == "OK" }) == (["a 9"], 1)
+}
+
+test "a slow request that's dropped during a report isn't replaced by a faster one" {
+  expect count_slowest_around(() => send_root("d", 6)) == (["a 9"], 0)
+}
+
+test "a slow request that's forgotten and sent anew has to pass the filter again" {
+  end = each(4, 6)
+  (counted, skipped) = count_slowest_around(() => {
+    for trace_id in ["d", "e", "b"] { send_root(trace_id, end) }
+  })
+
+  expect counted.join(", ") == if end == 6 { "a 9, b 6" } else { "a 9" }
+  expect skipped == 0
+}
+
+test "reports that run beside senders see each request once, at one moment" {
+  for (trace_id, end) in [("a", 10), ("b", 20), ("c", 40)] { send_root(trace_id, end) }
+  choice = Choice { slowest: 1_000 }
+  (shares, requests, blamed, _, _) = simulate(
+    only: [],
+    () => tasks.all(
+      () => run_report(:shares, choice, _ => {}),
+      () => run_report(:requests(20), choice, _ => {}),
+      () => run_report(:blamed(named("work"), 20), choice, _ => {}),
+      () => collect("b", sample(1, none, 0, 80)),
+      () => collect("c", sample(2, 1, 0, 30, "query")),
+    ),
+  )
+
+  // One sender makes b conflicting, and the other gives most of c's time to a query.
+  expect [
+    "OK 1 requests=3 skipped=0 total=70\n100.0% 70 3 app work\n",
+    "OK 1 requests=2 skipped=1 total=50\n100.0% 50 2 app work\n",
+    "OK 2 requests=3 skipped=0 total=70\n57.1% 40 3 app work\n42.9% 30 1 app query\n",
+    "OK 2 requests=2 skipped=1 total=50\n60.0% 30 1 app query\n40.0% 20 2 app work\n",
+  ].has(shares)
+
+  (a, b, c) = ("10 0 a app work\n", "20 0 b app work\n", "40 0 c app work\n")
+  expect [
+    "OK 3 requests=3 skipped=0 total=70\n{c}{b}{a}",
+    "OK 2 requests=2 skipped=1 total=50\n{c}{a}",
+  ].has(requests)
+
+  expect [
+    "OK 3 requests=3 skipped=0 total=70\n40 {c}20 {b}10 {a}",
+    "OK 2 requests=2 skipped=1 total=50\n40 {c}10 {a}",
+    "OK 3 requests=3 skipped=0 total=40\n20 {b}10 {a}10 {c}",
+    "OK 2 requests=2 skipped=1 total=20\n10 {a}10 {c}",
+  ].has(blamed)
+}
+
 fn each_report() -> Report {
   each(Report.shares, :requests(20), :blamed(named("work"), 20))
 }
@@ -107,7 +186,8 @@ test "a report that waits 30 seconds for its turn is refused" {
 
 test "a report that's canceled partway, as by a shutdown, is refused" {
   collect("a", sample(1, none, 0, 9))
-  expect tasks.limit_waits(1s, () => run_report(each_report(), Choice {}, _ => {
+  (kind, choice) = (each_report(), each(Choice {}, Choice { slowest: 10 }))
+  expect tasks.limit_waits(1s, () => run_report(kind, choice, _ => {
     _ = tasks.sleep(2s)
   })) fails :busy
 }
