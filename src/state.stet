@@ -161,7 +161,7 @@ pub fn State.bytes_to_read(self, trace_id: Name) -> Int {
   reading_factor * (@traces.get(trace_id)?.bytes else 0)
 }
 
-// A report holds its tally, which can take as much as the store, and one trace at a time.
+// A report holds its tally or roster, which can take as much as the store, and one trace at a time.
 pub fn State.bytes_to_report(self) -> Int {
   var largest = 0
   @traces.each((_, kept) => { largest = max(largest, kept.bytes) })

@@ -26,4 +26,14 @@ fn check_full_server(megabytes: Int, name_size: Size, trace_size: Size) {
   if requests == 0 or not summary.ends_with(" skipped=0 total={requests * 100_000}") {
     panic("SHARES gave {summary}")
   }
+
+  expect_summary("SHARES slowest=100", summary)
+  all = "OK {min(requests, 1_000)} requests={requests} skipped=0 total={requests * 100_000}"
+  expect_summary("REQUESTS limit=1000", all)
+  expect_summary("REQUESTS limit=1000 slowest=100", all)
+
+  // The newest root waits for its child for all but its first and last microseconds.
+  root = ((newest.to_int() else panic("an id is a number")) * trace_size).zero_pad(name_size)
+  time = if trace_size == 1 { 100_000 } else { 2 }
+  expect_summary("BLAMED slowest=100 {root} {root}", "OK 1 requests=1 skipped=0 total={time}")
 }

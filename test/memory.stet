@@ -15,6 +15,7 @@ fn main() {
 
 // This sends more than fits, so traces are dropped while the reader is adding them up.
 fn check_short_of_memory() {
+  blamed = "BLAMED slowest=100 limit=1000 {"s".repeat(256)} {"o".repeat(256)}"
   _ = tasks.all(
     () => {
       for batch in 0..20 {
@@ -26,13 +27,16 @@ fn check_short_of_memory() {
     () => {
       for _ in 0..20 {
         _ = tasks.sleep(50ms)
-        if not ask("SHARES").starts_with("OK") { panic("a report was refused") }
+        for request in ["SHARES", "REQUESTS slowest=100 limit=1000", blamed] {
+          if not ask(request).starts_with("OK") { panic("a report was refused") }
+        }
       }
     },
   )
 
   expect_summary("PATH {99_999.zero_pad(256)}", "OK 1 complete total=9")
   if not ask("SHARES").starts_with("OK 1 ") { panic("a full server can't report") }
+  if not ask(blamed).starts_with("OK 1000 ") { panic("a full server can't list its requests") }
 }
 
 // This sends more than fits, from a service that puts ids in its operations' names.
@@ -71,7 +75,7 @@ fn check_reads_without_memory() {
   for _ in 0..10 { stalled.push(ask_and_stall("TREE t")) }
   _ = tasks.sleep(300ms)
 
-  for request in ["PATH t", "TREE t", "SHARES"] {
+  for request in ["PATH t", "TREE t", "SHARES", "REQUESTS", "BLAMED slowest=1 web home"] {
     reply = ask_and_hang_up(request)
     if reply != "ERR busy\n" {
       panic("{request} gave {reply.first_bytes(80)}, and not ERR busy")

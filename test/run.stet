@@ -28,6 +28,7 @@ fn check_deepest_trace() {
 
   expect_summary("TREE deep", "OK 10000 complete")
   expect_summary("PATH deep", "OK 19999 complete total=99999")
+  expect_summary("BLAMED app call", "OK 1 requests=1 skipped=0 total=99999")
 }
 
 // Every call has its own name, and each name is as long as it can be.
@@ -82,4 +83,10 @@ fn check_trace_limits() {
   expect_summary("PATH 100000", "ERR dropped")
   expect_summary("PATH 100001", "OK 1 complete total=10")
   expect_summary("SHARES", "OK 1 requests=100000 skipped=0 total=1000000")
+  expect_summary("SHARES slowest=0.1", "OK 1 requests=100 skipped=0 total=1000")
+  expect_summary("REQUESTS", "OK 20 requests=100000 skipped=0 total=1000000")
+  expect_summary(
+    "BLAMED slowest=100 limit=1000 app call",
+    "OK 1000 requests=100000 skipped=0 total=1000000",
+  )
 }
