@@ -1,6 +1,6 @@
 // Ranks requests by a time that each one has.
 import ./choice { Permille }
-import ./critical_path
+import ./critical_path { Piece }
 import ./refusal { Refusal }
 import ./shares { time_of }
 import ./span { Name, Operation, Span }
@@ -36,7 +36,7 @@ pub fn Roster.add(edit self, trace: Name, tree: Tree) fails Refusal {
 pub fn Roster.add_blamed(edit self, operation: Operation, trace: Name, tree: Tree) fails Refusal {
   claim succeeds == (tree.roots().size == 1)
   claim if succeeds and critical_path.find(tree) returns path {
-    if path.any(piece => tree.spans[piece.span].operation == operation) {
+    if path.any(piece => tree.spans.get(piece.span)?.operation == operation) {
       top = tree.spans[tree.roots()[0]]
       adds_entry(old @entries, @entries, time_of(operation, tree, path), trace, top)
     } else {
@@ -44,10 +44,23 @@ pub fn Roster.add_blamed(edit self, operation: Operation, trace: Name, tree: Tre
     }
   }
 
-  time = critical_path.find(tree)
-    .filter(piece => tree.spans[piece.span].operation == operation)
-    .sum(piece => piece.length())
+  time = time_on_path(operation, tree, critical_path.find(tree))
   if time > 0 { @push(Entry { time, trace, root: tree.root() }) }
+}
+
+fn time_on_path(operation: Operation, tree: Tree, path: [Piece]) -> Int {
+  claim result == time_of(operation, tree, path)
+  claim (result > 0) == path.any(piece => tree.spans.get(piece.span)?.operation == operation)
+
+  var time = 0
+  for at, piece in path {
+    invariant time == time_of(operation, tree, path[..at])
+    invariant (time > 0) == any i in 0..at { tree.spans.get(path[i].span)?.operation == operation }
+
+    if tree.spans[piece.span].operation == operation { time += piece.length() }
+  }
+
+  time
 }
 
 fn Roster.push(edit self, take entry: Entry) {
