@@ -25,7 +25,7 @@ None.
 - A trace with several roots has no path. A partial one with one root has the path of the spans that descend from it.
 - `TREE` lists the roots, then the missing parents, then any cycles. Siblings are in order of start, then id.
 - Names and trace ids are compared byte for byte, but a run of whitespace in an operation is one space. Span ids are numbers, so `0A` is `a`.
-- A trace that isn't complete is skipped only if it has no root, or if one and the same root passes every filter. Of conflicting spans, only the one that's used can be that root.
+- For a trace with several roots to count as skipped, one and the same root has to pass every filter. Of conflicting spans, only the one that's used can be that root.
 - `from` may equal `to`, which chooses nothing. An option's number may have leading zeros but no sign, and a point in `slowest` needs a digit on each side.
 - A report covers the traces that were there when it began, each as it is when the report reaches it, and leaves out any that were dropped meanwhile. Reports of all three kinds run one at a time, and one that waits 30 seconds for its turn gets `ERR busy`.
 - With `slowest`, a report ranks the requests, and then reads the chosen ones again. One that's no longer complete by then is skipped, one that's gone or no longer passes the filters is left out, and no other takes its place.

@@ -33,6 +33,39 @@ After an `OK` for each span, that prints:
     40.0% 40 1 cart load
     10.0% 10 1 web POST /checkout
 
+## From a slow tail to one request's path
+Say that four requests have come in, and one of them was slow:
+
+    SPAN a 1 - 0 100 web home
+    SPAN b 1 - 1000 1500 web home
+    SPAN b 2 1 1000 1450 cart load
+    SPAN b 3 2 1020 1420 db lock
+    SPAN c 1 - 2000 2100 web home
+    SPAN d 1 - 3000 3300 api search
+
+Ask what the slowest quarter waited for. With more requests, try `slowest=1`, and add `from=` to look only at those since a deploy.
+
+    > SHARES slowest=25
+    OK 3 requests=1 skipped=0 total=500
+    80.0% 400 1 db lock
+    10.0% 50 1 cart load
+    10.0% 50 1 web home
+
+Keep the same options, and ask which of them waited for the lock. `REQUESTS slowest=25` would list them all.
+
+    > BLAMED slowest=25 db lock
+    OK 1 requests=1 skipped=0 total=400
+    400 500 1000 b web home
+
+Request b waited for 400 of its 500 microseconds. Its path shows when:
+
+    > PATH b
+    OK 4 complete total=500
+    1000 1020 20 2 cart load
+    1020 1420 400 3 db lock
+    1420 1450 30 2 cart load
+    1450 1500 50 1 web home
+
 ## The protocol
 Each request is one line of words. You can send many without waiting, as long as you keep reading the replies. A reply that begins `OK n` is followed by n lines.
 
@@ -41,15 +74,33 @@ Each request is one line of words. You can send many without waiting, as long as
 | `SPAN trace id parent start end service operation` | `OK` | |
 | `TREE trace` | `OK n status` | `depth id parent start end service operation`, or `0 id missing` for a parent that hasn't arrived |
 | `PATH trace` | `OK n status total=T` | `start end length id service operation`, earliest first |
-| `SHARES`, or `SHARES service operation` for the requests with that root | `OK n requests=R skipped=S total=T` | `percent time requests service operation`, largest first |
+| `SHARES [options] [service operation]` | `OK n requests=R skipped=S total=T` | `percent time requests service operation`, largest first |
+| `REQUESTS [options] [service operation]` | the same | `duration start trace service operation` of a root, slowest first |
+| `BLAMED [options] service operation` | the same | `time duration start trace service operation`, most time first |
 
 - `id` and `parent` are nonzero 64-bit numbers in hex. A root's parent is `-`.
 - Times are whole microseconds, from 0 to 2^63 - 1.
 - `trace` and `service` are words, and `operation` is the rest of the line. Each is up to 256 bytes of printable UTF-8.
 - `status` is `complete` if every span descends from one root, `conflicting` if different spans share an id, and otherwise `partial`. Sending the same span again is harmless.
-- `SHARES` counts the complete traces and skips the others. A line's `requests` is how many paths the operation was on. After 1,000 operations, the rest are summed as `percent time others`.
 
 A refusal is `ERR` and a word. That's `line_too_long` for a line over 1,024 bytes, and src/refusal.stet explains the others.
+
+### Reports
+With the same options, `SHARES`, `REQUESTS` and `BLAMED` choose the same complete requests. R is their number, and T is the sum of their durations. For the first two, an operation narrows them to that root.
+
+- In `SHARES`, a line's `requests` is how many paths the operation was on. After 1,000 operations, the rest are summed as `percent time others`.
+- `BLAMED` lists the chosen requests, whatever their root, whose path has its operation. R counts only those, T is the operation's time on their paths, and a line's `time` is its time on that one.
+- A tie between requests goes to the trace id that's first, byte for byte.
+- S counts the traces that aren't complete, and that have no root or have one that passes `from`, `to`, `min`, `max` and any root that was named.
+
+| Option | Meaning |
+|-|-|
+| `from=T`, `to=T` | The root started at or after `from`, and before `to`. |
+| `min=T`, `max=T` | The root lasted at least `min`, and at most `max`. |
+| `slowest=P` | Of the complete requests that pass the other options and any root, only the slowest P percent, rounded up. P is from 0.1 to 100, with one decimal at most. `BLAMED` looks for its operation after that. |
+| `limit=N` | The most lines that `REQUESTS` or `BLAMED` lists, from 1 to 1,000, and 20 by default. It doesn't change R, S or T. |
+
+The options are the leading words that contain `=`, in any order. One `--` may follow them or stand in their place, and a service that has `=` in its name, or is named `--`, needs it. They're checked before the rest of the line. `ERR bad_option` means that one is unknown, repeated, malformed or out of range, that `SHARES` was given a `limit`, or that `from` is after `to` or `min` is over `max`.
 
 ## How the path is found
 The walk starts at the root's end. A span was waiting for the child that ended last, and before that for the last child to have ended by the time that one began. The time in between is its own. Each of those children is divided in the same way. A child is first trimmed to fit inside its parent, so one that starts at or after its parent's end is left out.
@@ -81,11 +132,13 @@ The memory limit is `STET_MEMORY`, as in `STET_MEMORY=2G`, or else the container
 - A span is never blamed for the last microsecond of one of its children.
 - A span isn't blamed in place of a child that ran slightly late. If a child is still running when a piece of its parent's own time ends, it runs on for over 2,000 microseconds, or for over a third as long as it ran in that piece.
 
-**Shares**
-- A request that passes the filter is counted if it's complete, and skipped if it isn't. No other request is either.
-- Each piece of a counted request's path adds its time to its own span's operation, and the request counts once for each operation on its path. The operations' times add up to the counted requests' durations.
-- The operations that are chosen for listing are the largest, in order.
-- A report that finishes has looked up every trace on its list, and passed each one that it found to the tally.
+**Reports**
+- A request whose root passes `from`, `to`, `min`, `max` and any named root is let through if it's complete. If it isn't, or if it has no root, it's counted as skipped. No other request is either.
+- Each pass of a report that finishes has looked up every trace on its list, and put each one that it found to that test. It hands on each request that's let through, as it was at that moment, and no other.
+- Of the requests that were ranked, `slowest` takes its percentage, rounded up. None is left out for a faster one, or for an equally slow one with a later id.
+- In `SHARES`, each piece of a counted request's path adds its time to its own span's operation, and the request counts once for each operation on its path. The operations' times add up to the counted requests' durations. The operations that are chosen for listing are the largest, in order.
+- `REQUESTS` records each request with its root and its duration. `BLAMED` records one exactly when its operation is on the path, with the time that the request adds to that operation in `SHARES`. Their totals are the sums of those times.
+- The requests that are chosen for listing are those with the most time, in order, and a tie goes to the first id.
 
 **Connections**
 - A request reads no trace until it has reserved memory. It flushes earlier replies before it waits for that memory, or for a report's turn.
@@ -94,12 +147,12 @@ The memory limit is `STET_MEMORY`, as in `STET_MEMORY=2G`, or else the container
 Building a tree, finding its status or its path, and adding it to a tally never loop forever, even if spans form a cycle.
 
 ### Where the proofs stop
-Each is about one function, in the calls that return, so none rules out a panic, running out of memory or being slow. Apart from what's listed above, the code that joins those functions to each other and to a connection isn't proved. So only tests show that a tree is built from all of a trace's kept spans, and that a report counts each trace just once.
+Each is about one function, in the calls that return, so none rules out a panic, running out of memory or being slow. Apart from what's listed above, the code that joins those functions to each other and to a connection isn't proved. So only tests show that a tree is built from all of a trace's kept spans, that a report counts each trace just once, and that it ranks every request and then reads just the slowest.
 
 These are only tested:
-- **The whole server.** Generated spans go in through a simulated connection, and the tests check that order and repeats don't change the replies, that a `PATH` covers its root, and that the paths add up to `SHARES`. Other tests have senders and a report at work together.
+- **The whole server.** Generated spans go in through a simulated connection, and the tests check that order and repeats don't change the replies, that a `PATH` covers its root, and that the paths add up to `SHARES`. All three reports, with generated options, are compared with a slow model that works from the replies to `TREE` and `PATH`, so their agreement with each other is tested, and not proved. Other tests have senders and reports at work together, and change or drop a slow request between its ranking and its counting.
 - **Limits.** The store's counts of spans and bytes, which traces are dropped, that their ids are remembered and for how long, and that a span is kept when others make room for it are compared with a slow model. The flags are tested through `main`, and the default limits on the built program.
 - **Memory.** The sizes in src/memory.stet, and so the amounts that are reserved, are estimates. The built program is tested full, and beside stalled readers and idle connections. That includes the `ERR busy` for a read that gives up waiting because its client has closed its sending side. If memory runs short anyway, a span is refused and a trace is dropped even below the limits, which is tested with a simulated shortage.
-- **Requests and replies.** That's parsing, the order and depths of a `TREE`, percentages, the `others` line, the order of equal shares, where one piece of a span's time ends and its next begins, and the timeouts.
+- **Requests and replies.** That's parsing, including options, the columns of each line, the order and depths of a `TREE`, percentages, the `others` line, the order of equal shares, where one piece of a span's time ends and its next begins, and the timeouts.
 
-The ranges of ids, times and names are checked at run time, as each line is read. No test has a read wait the whole 30 seconds for memory.
+The ranges of ids, times and names are checked at run time, as each line is read. That senders aren't held up by a report was measured by hand: with 100,000 traces, the longest wait was 35 ms. No test has a read wait the whole 30 seconds for memory.
