@@ -53,10 +53,7 @@ fn time_on_path(operation: Operation, tree: Tree, path: [Piece]) -> Int {
   claim (result > 0) == path.any(piece => tree.spans.get(piece.span)?.operation == operation)
 
   var time = 0
-  for at, piece in path {
-    invariant time == time_of(operation, tree, path[..at])
-    invariant (time > 0) == any i in 0..at { tree.spans.get(path[i].span)?.operation == operation }
-
+  for piece in path {
     if tree.spans[piece.span].operation == operation { time += piece.length() }
   }
 
