@@ -60,7 +60,7 @@ pub fn Sieve.admit(edit self, tree: Tree) -> Bool {
 }
 
 // One root has to meet the whole filter, unless no root has arrived.
-pub spec fn passes_filter(tree: Tree, filter: Filter) -> Bool {
+spec fn passes_filter(tree: Tree, filter: Filter) -> Bool {
   (every _, span in tree.spans { span.parent is not none })
     or any _, span in tree.spans { span.parent is none and meets(span, filter) }
 }
