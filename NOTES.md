@@ -1,13 +1,13 @@
 # Notes
 
 ## Open questions
-None.
+- Should a root that's sent by `JOB` count as a request? The ticket leaves a job off the critical path, but a root's path has to add up to its duration (rules 1 and 6), and it has no parent whose time it could take. So for now it has a path and counts in the reports as any root does, and only its `~` in `TREE` differs.
 
 ## Rules that must always hold
 1. The pieces of my request's critical path add up to exactly the root span's duration, with no gap and no overlap, whatever order the spans came in.
 2. Background work that starts after its parent ends is never blamed, and nor is anything that it calls.
 3. The order in which my spans arrive doesn't change the finished tree, and nor does sending one twice.
-4. A span is blamed only for time when it was running, and never for time in which a call of its own finished.
+4. A span is blamed only for time when it was running, and never for time in which a call of its own finished. Here and in rule 7, a job isn't one of its parent's calls.
 5. A span that arrives before its parent is kept, and takes its place when the parent comes.
 6. The operations' shares add up to exactly the chosen requests' total time.
 7. A call isn't lost from my path just because the next one overlaps it slightly: by at most 2,000 microseconds, and at most a quarter of its length once it's trimmed to fit its parent.
@@ -15,11 +15,14 @@ None.
 9. No request is left out of my slowest ones for a faster one, whatever order the spans came in.
 10. While nothing changes, the reports agree. With the same options, `SHARES`, `REQUESTS` and `BLAMED` choose the same requests, `BLAMED`'s count and total are that operation's in `SHARES`, and each time that it lists is what `PATH` gives that operation.
 11. Even if traces change during a report, a request counts once at most, as it was at one moment when it was complete and passed the filters.
+12. A job is never blamed for its parent's time, and nor is anything that it calls.
+13. My other calls get just the time that they'd have had if the job had never run.
 
 ## Other rules
 - Of different spans with one id, the one that ends last is used. A tie goes to the greater start, then parent, service and operation. Every version counts toward the limits.
+- A version that came by both `SPAN` and `JOB`, in either order, is a job, so a later `SPAN` can't undo that. The second of the two lines is a new span and not a repeat: it puts off its trace's turn to be dropped, and can take the trace over a limit.
 - Of children that end together, one that really ended then is blamed before one that was trimmed (or else the one that overran least), then the longer once trimmed, then the higher id. A cut for a slight overlap counts as trimming, and a sibling that loses such a tie can still be cut at the winner's start, if that overlap is slight too.
-- A child that starts before its parent ends, and outlives it, can be blamed up to the parent's end, so that a call that timed out shows. So can a job that nobody awaited: under a root of 0-100, a job of 5-500 gets 95 and a query of 10-90 gets nothing.
+- A child that starts before its parent ends, and outlives it, can be blamed up to the parent's end, so that a call that timed out shows. So can work that nobody awaited, unless it's sent by `JOB`: under a root of 0-100, a `SPAN` of 5-500 gets 95 and a query of 10-90 gets nothing.
 - Answers come from what has arrived. A missing parent shows, but a missing leaf can't, and its time goes to its parent until it comes.
 - A child that takes no time is never on a path, and a root that takes none has an empty path.
 - A trace with several roots has no path. A partial one with one root has the path of the spans that descend from it.
