@@ -366,6 +366,37 @@ test "a name can have an =, and a request can take no time" with scenarios {
   })
 }
 
+fn tell(lines: [Text]) {
+  for line in lines { expect ask(line) == ["OK"] }
+}
+
+test "a job fills the place that was held for it, and is marked on its own line" with scenarios {
+  with_server(() => {
+    tell([
+      "SPAN b 1 - 1000 1100 web checkout",
+      "SPAN b 4 2 1020 1070 db query",
+      "SPAN b 3 1 1010 1060 pay charge",
+    ])
+    tell(["JOB b 2 1 1005 1080 audit write"])
+    expect ask("TREE b") == [
+      "OK 4 complete",
+      "0 1 - 1000 1100 web checkout",
+      "1 2~ 1 1005 1080 audit write",
+      "2 4 2 1020 1070 db query",
+      "1 3 1 1010 1060 pay charge",
+    ]
+  })
+}
+
+test "a job that's refused starts no trace" with scenarios {
+  with_server(() => {
+    expect ask("JOB f 2 1 9 0 cache fill") == ["ERR bad_time"]
+    expect ask("JOB f 0 1 0 9 cache fill") == ["ERR bad_id"]
+    expect ask("JOB f 2") == ["ERR bad_arguments"]
+    expect ask("TREE f") == ["ERR unknown_trace"]
+  })
+}
+
 // Makes complete requests that often tie, and some traces with any links at all.
 fn draw_traces(edit rng: random.Rng) -> List<List<Span>> {
   List.filled_by(12, _ => {

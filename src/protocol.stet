@@ -23,7 +23,8 @@ pub fn parse(line: [u8]) -> Request fails Refusal {
   command = words.first() else fail Refusal.unknown_command
   arguments = words[1..]
   match command {
-    "SPAN" => parse_span(arguments)
+    "SPAN" => parse_span(arguments, is_job: false)
+    "JOB" => parse_span(arguments, is_job: true)
     "TREE" => :tree(parse_trace(arguments))
     "PATH" => :path(parse_trace(arguments))
     "SHARES" => parse_shares(arguments)
@@ -33,7 +34,7 @@ pub fn parse(line: [u8]) -> Request fails Refusal {
   }
 }
 
-fn parse_span(arguments: [[u8]]) -> Request {
+fn parse_span(arguments: [[u8]], is_job: Bool) -> Request {
   [trace, id, parent, start_word, end_word, ..] = arguments else fail Refusal.bad_arguments
   operation = parse_operation(arguments[5..])
   start = parse_time(start_word)
@@ -41,7 +42,14 @@ fn parse_span(arguments: [[u8]]) -> Request {
   if end < start { fail Refusal.bad_time }
 
   parent_id: SpanId? = if parent == "-" { none } else { parse_id(parent) }
-  :span(parse_name(trace), Span { id: parse_id(id), parent: parent_id, start, end, operation })
+  :span(parse_name(trace), Span {
+    id: parse_id(id),
+    parent: parent_id,
+    start,
+    end,
+    operation,
+    is_job,
+  })
 }
 
 fn parse_shares(arguments: [[u8]]) -> Request {

@@ -66,6 +66,23 @@ test "no arguments make the parser panic" (arguments: List<u8>) {
   _ = parse(concat(["SPAN t 1 ", arguments])) catch _ { return }
 }
 
+test "a job has a span's words, and is refused as a span would be" {
+  ids = "{each("t", "\u{1b}")} {each("0A", "0")} {each("-", "1f", "g")}"
+  words = "{ids} {each("5 9", "9 5", "5")} {each("web GET /", "web", "web \u{1b}")}"
+  request = parse("SPAN {words}") catch refusal {
+    expect refusal_of("JOB {words}") == refusal
+    return
+  }
+
+  :span(trace, span) = request else panic("SPAN sends a span")
+  expect not span.is_job and parse("JOB {words}") == :span(trace, Span { ..span, is_job: true })
+}
+
+fn refusal_of(line: Str) -> Refusal? {
+  _ = parse(line) catch refusal { return refusal }
+  none
+}
+
 test "options come in any order, before the root" {
   operation = Operation { service: "web", name: "GET /?min=1" }
   expect parse("SHARES max=9223372036854775807 to=02 min=0 from=2 web GET /?min=1")

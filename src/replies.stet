@@ -16,7 +16,8 @@ pub fn tree_reply(tree: Tree) -> Text {
 fn tree_line(tree: Tree, row: Row) -> Text {
   span = tree.spans.get(row.id) else return "{row.depth} {hex(row.id)} missing"
   parent = span.parent.map(id => hex(id)) else "-"
-  "{row.depth} {hex(row.id)} {parent} {span.start} {span.end} {span.operation}"
+  mark = if span.is_job { "~" } else { "" }
+  "{row.depth} {hex(row.id)}{mark} {parent} {span.start} {span.end} {span.operation}"
 }
 
 pub fn path_reply(tree: Tree) -> Text {

@@ -7,6 +7,10 @@ pub fn sample(id: SpanId, parent: SpanId?, start: Time, end: Time, name: Name = 
   Span { id, parent, start, end, operation: named(name) }
 }
 
+pub fn job(id: SpanId, parent: SpanId?, start: Time, end: Time, name: Name = "work") -> Span {
+  Span { ..sample(id, parent, start, end, name), is_job: true }
+}
+
 // With so few values, generated spans often tie, touch and share an id.
 pub type Few = Int where 0 <= it <= 7
 pub data Sketch { id: Few, parent: Few, start: Few, length: Few, is_read: Bool }

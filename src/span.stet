@@ -17,7 +17,13 @@ pub Operation is Shown {
   fn text(self) -> Text { "{@service} {@name}" }
 }
 
-pub data Span { id: SpanId, parent: SpanId?, start: Time, end: Time, operation: Operation }
-  where start <= end
+pub data Span {
+  id: SpanId,
+  parent: SpanId?,
+  start: Time,
+  end: Time,
+  operation: Operation,
+  is_job: Bool = false,  // Its sender says that nobody waited for it.
+} where start <= end
 
 pub fn Span.duration(self) -> Int { @end - @start }

@@ -64,9 +64,9 @@ fn in_rank_order(spans: [Span]) -> List<Span> {
 }
 
 // Every field is in the key, so that no tie is left for the order of arrival to break.
-fn rank(span: Span) -> (u64, Int, Int, u64, Str, Str) {
-  Span { id, parent, start, end, operation } = span
-  (id, end, start, parent else 0, operation.service, operation.name)
+fn rank(span: Span) -> (u64, Int, Int, u64, Str, Str, Bool) {
+  Span { id, parent, start, end, operation, is_job } = span
+  (id, end, start, parent else 0, operation.service, operation.name, is_job)
 }
 
 // Of the spans that share an id, the last in the list is used.
@@ -193,7 +193,7 @@ spec fn is_root_at(tree: Tree, id: SpanId, distance: Distance) -> Bool {
 }
 
 // The one that ends last is used. A tie goes to the greater start, parent, service and operation.
-// This mustn't call `rank`, which it checks.
+// Only if all of those are equal does it go to a job. This mustn't call `rank`, which it checks.
 spec fn is_used_over(used: Span, other: Span) -> Bool {
   if used.end != other.end { return used.end > other.end }
   if used.start != other.start { return used.start > other.start }
@@ -202,7 +202,11 @@ spec fn is_used_over(used: Span, other: Span) -> Bool {
     return used.operation.service > other.operation.service
   }
 
-  used.operation.name >= other.operation.name
+  if used.operation.name != other.operation.name {
+    return used.operation.name > other.operation.name
+  }
+
+  used.is_job or not other.is_job
 }
 
 // Follows the spans' own parent ids, so that claims don't depend on `children`. With 0 generations,
