@@ -56,11 +56,12 @@ pub spec fn overlaps_slightly(call: Piece, now: Int) -> Bool {
   call.start < now < call.end and overlap <= 2_000 and 4 * overlap <= call.end - call.start
 }
 
-// The part of a child that's inside its parent. It's none if that's empty, or for any other span.
+// The part of a child that's inside its parent. It's none if that's empty, for a job, or for any
+// other span.
 pub spec fn trimmed(span: Span, parent: Piece) -> Piece? {
   start = max(span.start, parent.start)
   end = min(span.end, parent.end)
-  if span.parent != parent.span or start >= end { return none }
+  if span.parent != parent.span or span.is_job or start >= end { return none }
   Piece { span: span.id, start, end }
 }
 

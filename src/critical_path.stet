@@ -57,6 +57,11 @@ pub fn find(tree: Tree) -> List<Piece> fails Refusal {
     every piece in result { not is_background(tree, piece.span) }
   }
 
+  // No blamed span, and none above it, is a job that has a parent.
+  claim if succeeds {
+    every piece in result { not is_in_job(tree, piece.span) }
+  }
+
   // A span isn't blamed for the moment when a call of its own finished. Without this, blaming the
   // root for everything would meet the claims above.
   claim if succeeds {
@@ -68,6 +73,7 @@ pub fn find(tree: Tree) -> List<Piece> fails Refusal {
     every piece in result { hides_no_late_call(tree, piece) }
   }
 
+  // The pieces have to cover the root, so it makes no difference if that's a job.
   root = tree.root()
   if root.start == root.end { return [] }
 
@@ -136,7 +142,7 @@ pub fn find(tree: Tree) -> List<Piece> fails Refusal {
 }
 
 // Returns the part of each child that's inside the parent's piece, in order of their ends. That
-// leaves out background work, and so everything below it.
+// leaves out jobs and background work, and so everything below them.
 fn calls_during(tree: Tree, parent: Piece) -> List<Piece> {
   claim is_in_order_of_ends(result)
   claim are_ranked_calls(tree, parent, result)
@@ -153,6 +159,7 @@ fn calls_during(tree: Tree, parent: Piece) -> List<Piece> {
     }
 
     child = tree.spans[id]
+    if child.is_job { continue }
     start = max(child.start, parent.start)
     end = min(child.end, parent.end)
     if start < end { calls.push(Piece { span: id, start, end }) }
@@ -256,9 +263,13 @@ spec fn is_part_of(tree: Tree, parent: Piece, step: Step) -> Bool {
     }
 }
 
+spec fn is_called_by(span: Span, parent: SpanId) -> Bool {
+  span.parent == parent and not span.is_job
+}
+
 spec fn is_call_of(tree: Tree, parent: SpanId, call: Piece) -> Bool {
   span = tree.spans.get(call.span) else return false
-  span.parent == parent and span.start <= call.start and call.end <= span.end
+  is_called_by(span, parent) and span.start <= call.start and call.end <= span.end
 }
 
 spec fn is_inside_ancestors(tree: Tree, piece: Piece) -> Bool {
@@ -278,19 +289,25 @@ spec fn is_background(tree: Tree, id: SpanId) -> Bool {
   }
 }
 
-spec fn hides_no_call(tree: Tree, piece: Piece) -> Bool {
-  every _, child in tree.spans {
-    if child.parent == piece.span and child.start < child.end { not ends_in(child.end, piece) }
+spec fn is_in_job(tree: Tree, id: SpanId) -> Bool {
+  any generations: Int {
+    ancestor(tree, id, generations) is some(above) and above.is_job and above.parent is not none
   }
 }
 
-// A child that outlasts the piece does so by over 2 ms, or by over a third of its time inside it.
+spec fn hides_no_call(tree: Tree, piece: Piece) -> Bool {
+  every _, child in tree.spans {
+    if is_called_by(child, piece.span) and child.start < child.end { not ends_in(child.end, piece) }
+  }
+}
+
+// A call that outlasts the piece does so by over 2 ms, or by over a third of its time inside it.
 // This doesn't use blame.stet, so that it can't share a mistake there.
 spec fn hides_no_late_call(tree: Tree, piece: Piece) -> Bool {
   every _, child in tree.spans {
     inside = piece.end - max(child.start, piece.start)
     beyond = child.end - piece.end
-    if child.parent == piece.span and beyond > 0 { beyond > 2_000 or 3 * beyond > inside }
+    if is_called_by(child, piece.span) and beyond > 0 { beyond > 2_000 or 3 * beyond > inside }
   }
 }
 

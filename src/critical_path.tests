@@ -1,4 +1,5 @@
-import ./samples { rooted, sample, Sketch, tangled }
+import random
+import ./samples { job, rooted, sample, Sketch, tangled, with_jobs }
 import ./span { Span }
 import ./tree { assemble }
 
@@ -78,6 +79,12 @@ test "an overlap is measured inside the parent, and inside what's left of one th
   expect path_under_root(calls) == "4:10-42 5:42-50 3:50-100"
 }
 
+test "a job and its calls take no time from its parent or a sibling, whenever it runs" {
+  (start, end) = (each(0, 10, 20, 30), each(35, 60, 61, 100, 500))
+  expect path_under_root([job(2, 1, start, end), sample(4, 2, start, end), sample(3, 1, 30, 60)])
+    == "1:10-30 3:30-60 1:60-100"
+}
+
 // A slow model, which says who's blamed for each microsecond of a span from `start` to `end`.
 fn blame_by_tick(spans: [Span], id: SpanId, start: Int, end: Int) -> List<SpanId> {
   var blamed = List<SpanId>(), is_at_start_of_call = false
@@ -88,6 +95,7 @@ fn blame_by_tick(spans: [Span], id: SpanId, start: Int, end: Int) -> List<SpanId
       length = min(span.end, end) - max(span.start, start)
       is_slight = 0 < overlap <= 2_000 and 4 * overlap <= length
       span.parent == id
+        and not span.is_job
         and span.start < now
         and (overlap == 0 or (is_at_start_of_call and is_slight))
     })
@@ -116,6 +124,21 @@ test "the path agrees with the model however spans are linked" (sketches: List<S
   children = tangled(sketches).filter(span => span.parent is not none)
   tree = assemble(children + [sample(1, none, 2, 15)])
   expect ticks(find(tree)) == blame_by_tick(tree.spans.values(), 1, 2, 15)
+}
+
+test "a path is what it would be if no job had run" (sketches: List<Sketch>, seed: u64) {
+  var rng = random.new(seed)
+  spans = with_jobs(rooted(sketches), edit rng)
+
+  // A parent comes before its children in the list.
+  var awaited: List<Span> = [Span { ..spans[0], is_job: false }]
+  for span in spans {
+    if not span.is_job and awaited.any(other => span.parent == other.id) { awaited.push(span) }
+  }
+
+  path = find(assemble(spans))
+  expect path == find(assemble(awaited))
+  expect ticks(path) == blame_by_tick(spans, 1, 1, 11)
 }
 
 // Siblings of up to 14 ms, whose overlaps are often close to each limit.

@@ -4,7 +4,7 @@ import tasks
 import server/scenarios { checkpoint, close, run_command, send_sigterm, wait, write_bytes }
 import ./choice { Permille }
 import ./report_model { Query, read_trace }
-import ./samples { Few, rooted, sample, Sketch, tangled }
+import ./samples { Few, rooted, sample, Sketch, tangled, with_jobs }
 import ./span { Span }
 
 fn with_server(scenario: fn()) {
@@ -142,6 +142,10 @@ test "an overlap is compared with the call's trimmed length" with scenarios {
 fn span_words(span: Span) -> Text {
   parent = span.parent.map(id => id.to_radix(16)) else "-"
   "{span.id.to_radix(16)} {parent} {span.start} {span.end} {span.operation}"
+}
+
+fn span_line(trace_id: Str, span: Span) -> Text {
+  "{if span.is_job { "JOB" } else { "SPAN" }} {trace_id} {span_words(span)}\n"
 }
 
 test "order and repeats don't change what a reader gets" (sketches: List<Sketch>, seed: u64)
@@ -366,8 +370,33 @@ test "a name can have an =, and a request can take no time" with scenarios {
   })
 }
 
+const audited: List<Text> = [
+  "SPAN a 1 - 0 100 web checkout",
+  "JOB a 2 1 5 500 audit write",
+  "SPAN a 3 1 10 90 db query",
+]
+
 fn tell(lines: [Text]) {
   for line in lines { expect ask(line) == ["OK"] }
+}
+
+test "a job that outlasts the other calls doesn't hide them" with scenarios {
+  with_server(() => {
+    tell(audited)
+    expect ask("PATH a") == [
+      "OK 3 complete total=100",
+      "0 10 10 1 web checkout",
+      "10 90 80 3 db query",
+      "90 100 10 1 web checkout",
+    ]
+
+    expect ask("TREE a") == [
+      "OK 3 complete",
+      "0 1 - 0 100 web checkout",
+      "1 2~ 1 5 500 audit write",
+      "1 3 1 10 90 db query",
+    ]
+  })
 }
 
 test "a job fills the place that was held for it, and is marked on its own line" with scenarios {
@@ -377,7 +406,11 @@ test "a job fills the place that was held for it, and is marked on its own line"
       "SPAN b 4 2 1020 1070 db query",
       "SPAN b 3 1 1010 1060 pay charge",
     ])
+    pieces = "1000 1010 10 1 web checkout\n1010 1060 50 3 pay charge\n1060 1100 40 1 web checkout\n"
+    expect send("reader", "PATH b\n") == "OK 3 partial total=100\n{pieces}"
+
     tell(["JOB b 2 1 1005 1080 audit write"])
+    expect send("reader", "PATH b\n") == "OK 3 complete total=100\n{pieces}"
     expect ask("TREE b") == [
       "OK 4 complete",
       "0 1 - 1000 1100 web checkout",
@@ -385,6 +418,29 @@ test "a job fills the place that was held for it, and is marked on its own line"
       "2 4 2 1020 1070 db query",
       "1 3 1 1010 1060 pay charge",
     ]
+  })
+}
+
+test "a job deeper down leaves its time to its parent" with scenarios {
+  with_server(() => {
+    tell(["SPAN d 1 - 0 50 api search", "SPAN d 2 1 10 40 cart load", "JOB d 3 2 20 30 cache fill"])
+    expect ask("PATH d") == [
+      "OK 3 complete total=50",
+      "0 10 10 1 api search",
+      "10 40 30 2 cart load",
+      "40 50 10 1 api search",
+    ]
+  })
+}
+
+test "a job that's a root is a request like any other" with scenarios {
+  with_server(() => {
+    tell(["JOB t 1 - 0 50 cron sweep", "SPAN t 2 1 10 50 db query", "JOB t 3 1 0 9 audit write"])
+    expect ask("TREE t")[1] == "0 1~ - 0 50 cron sweep"
+    expect ask("PATH t")
+      == ["OK 2 complete total=50", "0 10 10 1 cron sweep", "10 50 40 2 db query"]
+    expect ask("SHARES")
+      == ["OK 2 requests=1 skipped=0 total=50", "80.0% 40 1 db query", "20.0% 10 1 cron sweep"]
   })
 }
 
@@ -432,7 +488,8 @@ test "the reports agree with a model, and with PATH" (seed: u64, slowest: Permil
     var rng = random.new(seed), lines = List<Text>()
     drawn = draw_traces(edit rng)
     for id, spans in drawn {
-      lines.append(spans.map(span => "SPAN {id} {span_words(span)}\n"))
+      sent = if id % 2 == 0 { spans } else { with_jobs(spans, edit rng) }
+      lines.append(sent.map(span => span_line("{id}", span)))
     }
 
     rng.shuffle(edit lines)

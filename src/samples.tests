@@ -1,4 +1,5 @@
 // Spans for the other modules' tests.
+import random
 import ./span { Name, Operation, Span, SpanId, Time }
 
 pub fn named(name: Name) -> Operation { Operation { service: "app", name } }
@@ -37,4 +38,9 @@ pub fn rooted(sketches: [Sketch]) -> List<Span> {
   }
 
   spans
+}
+
+// Makes about a quarter of the spans jobs. A root may be one of them.
+pub fn with_jobs(spans: [Span], edit rng: random.Rng) -> List<Span> {
+  spans.map(span => Span { ..span, is_job: rng.below(4) == 0 })
 }
