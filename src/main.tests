@@ -376,6 +376,13 @@ const audited: List<Text> = [
   "SPAN a 3 1 10 90 db query",
 ]
 
+const audited_early: List<Text> = [
+  "SPAN b 1 - 1000 1100 web checkout",
+  "SPAN b 4 2 1020 1070 db query",
+  "SPAN b 3 1 1010 1060 pay charge",
+  "JOB b 2 1 1005 1080 audit write",
+]
+
 fn tell(lines: [Text]) {
   for line in lines { expect ask(line) == ["OK"] }
 }
@@ -401,15 +408,11 @@ test "a job that outlasts the other calls doesn't hide them" with scenarios {
 
 test "a job fills the place that was held for it, and is marked on its own line" with scenarios {
   with_server(() => {
-    tell([
-      "SPAN b 1 - 1000 1100 web checkout",
-      "SPAN b 4 2 1020 1070 db query",
-      "SPAN b 3 1 1010 1060 pay charge",
-    ])
+    tell(audited_early[..3])
     pieces = "1000 1010 10 1 web checkout\n1010 1060 50 3 pay charge\n1060 1100 40 1 web checkout\n"
     expect send("reader", "PATH b\n") == "OK 3 partial total=100\n{pieces}"
 
-    tell(["JOB b 2 1 1005 1080 audit write"])
+    tell(audited_early[3..])
     expect send("reader", "PATH b\n") == "OK 3 complete total=100\n{pieces}"
     expect ask("TREE b") == [
       "OK 4 complete",
@@ -418,6 +421,70 @@ test "a job fills the place that was held for it, and is marked on its own line"
       "2 4 2 1020 1070 db query",
       "1 3 1 1010 1060 pay charge",
     ]
+  })
+}
+
+test "a span is blamed until it's sent again by JOB" with scenarios {
+  with_server(() => {
+    tell(audited + audited_early)
+    report("c", [
+      "1 - 2000 2200 web checkout",
+      "2 1 2010 2900 audit write",
+      "3 1 2020 2180 pay charge",
+    ])
+    expect ask("SHARES") == [
+      "OK 4 requests=3 skipped=0 total=400",
+      "47.5% 190 1 audit write",
+      "20.0% 80 1 db query",
+      "20.0% 80 3 web checkout",
+      "12.5% 50 1 pay charge",
+    ]
+
+    expect ask("BLAMED audit write")
+      == ["OK 1 requests=1 skipped=0 total=190", "190 200 2000 c web checkout"]
+
+    tell(["JOB c 2 1 2010 2900 audit write"])
+    expect ask("TREE c") == [
+      "OK 3 complete",
+      "0 1 - 2000 2200 web checkout",
+      "1 2~ 1 2010 2900 audit write",
+      "1 3 1 2020 2180 pay charge",
+    ]
+
+    expect ask("SHARES") == [
+      "OK 3 requests=3 skipped=0 total=400",
+      "52.5% 210 2 pay charge",
+      "27.5% 110 3 web checkout",
+      "20.0% 80 1 db query",
+    ]
+
+    expect ask("BLAMED audit write") == ["OK 0 requests=0 skipped=0 total=0"]
+  })
+}
+
+test "a job that differs from a span conflicts with it, and can lose" with scenarios {
+  with_server(() => {
+    tell([
+      "SPAN e 1 - 0 50 api search",
+      "SPAN e 2 1 10 90 cache fill",
+      "JOB e 2 1 10 80 cache fill",
+    ])
+    expect ask("PATH e")
+      == ["OK 2 conflicting total=50", "0 10 10 1 api search", "10 50 40 2 cache fill"]
+  })
+}
+
+test "order and repeats don't change which spans are jobs" (sketches: List<Sketch>, seed: u64)
+    with scenarios {
+  with_server(() => {
+    var rng = random.new(seed)
+    calls = if rng.below(2) == 0 { tangled(sketches) } else { rooted(sketches) }
+    spans = with_jobs(calls + calls, edit rng)
+    var shuffled = spans + spans[..spans.size / 2]
+    rng.shuffle(edit shuffled)
+    lines = spans.map(span => span_line("t", span)) + shuffled.map(span => span_line("u", span))
+    expect send("service", lines.join("")) == "OK\n".repeat(lines.size)
+    expect send("reader", "TREE u\nPATH u\n") == send("reader", "TREE t\nPATH t\n")
   })
 }
 
@@ -531,6 +598,7 @@ test "a dropped trace's late root isn't taken for a whole request" with scenario
     report("t", checkout[..5])
     for trace_id in ["u", "v", "w"] { report(trace_id, ["1 - 0 9 web home"]) }
     expect send("web", "SPAN t {checkout[5]}\n") == "ERR dropped\n"
+    expect send("web", "JOB t {checkout[5]}\n") == "ERR dropped\n"
     expect send("reader", "PATH t\n") == "ERR dropped\n"
     expect send("reader", "SHARES\n")
       == "OK 1 requests=3 skipped=0 total=27\n100.0% 27 3 web home\n"

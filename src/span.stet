@@ -27,3 +27,12 @@ pub data Span {
 } where start <= end
 
 pub fn Span.duration(self) -> Int { @end - @start }
+
+// Sending a span again by JOB isn't a conflict, so this leaves out `is_job`.
+pub fn Span.conflicts_with(self, other: Span) -> Bool {
+  @id == other.id
+    and (@parent != other.parent
+      or @start != other.start
+      or @end != other.end
+      or @operation != other.operation)
+}

@@ -36,6 +36,18 @@ test "a span that differs from a kept one in any field isn't a repeat" {
   expect Set.of(state.spans_of("a")) == Set.of([first, second]) and state.span_count == 2
 }
 
+test "a span that's sent again by JOB counts twice, and can take its trace over the limit" {
+  var state = State { limits: small }
+  marked = Span { ..numbered(0), is_job: true }
+  for span in [numbered(0), marked, marked, numbered(0), numbered(1)] {
+    expect state.add("a", span)
+  }
+
+  expect state.span_count == 3
+  expect not state.add("a", Span { ..numbered(1), is_job: true })
+  expect state.spans_of("a") fails :dropped
+}
+
 test "the limits hold, and a kept trace has all its spans" (arrivals: List<(Few, Few)>) {
   var state = State { limits: Limits { ..small, dropped_ids: 8 } }, sent = Map<Name, Set<Span>>()
   for (trace_number, number) in arrivals {
@@ -131,6 +143,14 @@ test "a repeat doesn't save a quiet trace" {
   var state = State { limits: small }
   for trace_id in ["a", "b", "c", "a", "d"] { expect state.add(trace_id, numbered(0)) }
   expect state.trace_ids().sorted() == ["b", "c", "d"]
+}
+
+test "sending a span again by JOB does save a quiet trace" {
+  var state = State { limits: small }
+  for trace_id in ["a", "b", "c"] { expect state.add(trace_id, numbered(0)) }
+  expect state.add("a", Span { ..numbered(0), is_job: true })
+  expect state.add("d", numbered(0))
+  expect state.trace_ids().sorted() == ["a", "c", "d"]
 }
 
 test "a trace is dropped whole to make room for one span" {

@@ -1,7 +1,7 @@
 import runtime
 import server/scenarios { wait, write_bytes }
 import ./choice { Filter }
-import ./samples { Few, named, sample }
+import ./samples { Few, job, named, sample }
 import ./span { Time }
 import ./state { Limits }
 
@@ -164,6 +164,25 @@ test "reports that run beside senders see each request once, at one moment" {
     "OK 3 requests=3 skipped=0 total=40\n20 {b}10 {a}10 {c}",
     "OK 2 requests=2 skipped=1 total=20\n10 {a}10 {c}",
   ].has(blamed)
+}
+
+test "a report sees a span as a call or as a job, while senders race to say which" {
+  send_root("a", 10)
+  call = sample(2, 1, 0, 6, "audit")
+  collect("a", call)
+  (shares, _, _) = simulate(
+    only: [],
+    () => tasks.all(
+      () => run_report(:shares, Choice { slowest: 1_000 }, _ => {}),
+      () => collect("a", job(2, 1, 0, 6, "audit")),
+      () => collect("a", call),
+    ),
+  )
+
+  as_call = "OK 2 requests=1 skipped=0 total=10\n60.0% 6 1 app audit\n40.0% 4 1 app work\n"
+  as_job = "OK 1 requests=1 skipped=0 total=10\n100.0% 10 1 app work\n"
+  expect shares == as_call or shares == as_job
+  expect run_report(:shares, Choice {}, _ => {}) == as_job
 }
 
 fn each_report() -> Report {

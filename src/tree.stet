@@ -36,7 +36,10 @@ pub fn assemble(received: [Span]) -> Tree {
 
   // Of different spans with one id, the right one is used, and the tree shows that they differed.
   claim every span in received { is_used_over(result.spans[span.id], span) }
-  claim result.has_conflict == any span in received { result.spans[span.id] != span }
+  claim result.has_conflict == any span in received { differs(result.spans[span.id], span) }
+
+  // The one that's used is a job exactly when that version came by JOB.
+  claim every _, span in result.spans { span.is_job == received.has(Span { ..span, is_job: true }) }
   claim terminates
 
   link(in_rank_order(received))
@@ -82,7 +85,7 @@ fn link(sorted: [Span]) -> Tree {
   }
 
   claim every _, span in result.spans { sorted.has(span) }
-  claim result.has_conflict == any span in sorted { result.spans[span.id] != span }
+  claim result.has_conflict == any span in sorted { differs(result.spans[span.id], span) }
 
   var spans = Map<SpanId, Span>(), has_conflict = false
   for at, span in sorted {
@@ -94,9 +97,9 @@ fn link(sorted: [Span]) -> Tree {
       spans.has(sorted[i].id) and is_used_over(spans[sorted[i].id], sorted[i])
     }
 
-    invariant has_conflict == any i in 0..at { spans[sorted[i].id] != sorted[i] }
+    invariant has_conflict == any i in 0..at { differs(spans[sorted[i].id], sorted[i]) }
 
-    if spans.get(span.id) is some(other) and other != span { has_conflict = true }
+    if spans.get(span.id) is some(other) and other.conflicts_with(span) { has_conflict = true }
     spans[span.id] = span
   }
 
@@ -191,6 +194,9 @@ pub spec fn descends_from_root(tree: Tree, id: SpanId) -> Bool {
 spec fn is_root_at(tree: Tree, id: SpanId, distance: Distance) -> Bool {
   ancestor(tree, id, distance.generations) is some(top) and top.parent is none
 }
+
+// They differ in more than how they were sent. This mustn't call `conflicts_with`, which it checks.
+spec fn differs(span: Span, other: Span) -> Bool { Span { ..span, is_job: other.is_job } != other }
 
 // The one that ends last is used. A tie goes to the greater start, parent, service and operation.
 // Only if all of those are equal does it go to a job. This mustn't call `rank`, which it checks.

@@ -1,5 +1,5 @@
 import random
-import ./samples { sample, Sketch, tangled }
+import ./samples { job, sample, Sketch, tangled }
 import ./span { Operation }
 
 test "a place is held for each parent until it arrives" {
@@ -33,18 +33,36 @@ test "of two spans with one id, the one that ends later is used" {
 }
 
 test "a tie goes to the greater start, then parent, service and operation" {
-  used = Span { ..sample(1, 5, 4, 9), operation: Operation { service: "m", name: "m" } }
+  var used = Span { ..sample(1, 5, 4, 9), operation: Operation { service: "m", name: "m" } }
 
   // Each of these loses on one field, though it would win on all the later ones.
-  other = each(
+  var other = each(
     Span { ..used, start: 3, parent: 6, operation: Operation { service: "z", name: "z" } },
     Span { ..used, parent: 4, operation: Operation { service: "z", name: "z" } },
     Span { ..used, parent: none, operation: Operation { service: "z", name: "z" } },
     Span { ..used, operation: Operation { service: "a", name: "z" } },
     Span { ..used, operation: Operation { service: "m", name: "a" } },
   )
+
+  // How they were sent makes no difference.
+  used.is_job = each(false, true)
+  other.is_job = each(false, true)
   tree = assemble(each([used, other], [other, used]))
   expect tree.spans[1] == used and tree.status() == :conflicting
+}
+
+test "a span that also came by JOB is a job, and no conflict" {
+  (call, marked) = (sample(2, 1, 2, 5), job(2, 1, 2, 5))
+  root = sample(1, none, 0, 9)
+  tree = assemble(each([root, call, marked], [root, marked, call]))
+  expect tree.spans[2] == marked and tree.status() == :complete
+}
+
+test "marking one version as a job doesn't hide a conflict with another" {
+  end = each(4, 6)
+  tree = assemble([sample(2, 1, 2, 5), job(2, 1, 2, 5), sample(2, 1, 2, end)])
+  expect tree.status() == :conflicting
+  expect tree.spans[2] == if end == 4 { job(2, 1, 2, 5) } else { sample(2, 1, 2, 6) }
 }
 
 test "order and repeats don't change the tree" (sketches: List<Sketch>, seed: u64) {
