@@ -66,9 +66,9 @@ pub fn ask_and_hang_up(request: Str) -> Text {
   }
 }
 
-pub fn report(spans: [Text]) {
+pub fn report(spans: [Text], command: Str = "SPAN") {
   with_connection(connection => {
-    connection.send(spans.map(span => "SPAN {span}\n").join(""))
+    connection.send(spans.map(span => "{command} {span}\n").join(""))
     for _ in spans {
       if connection.read_line(1_024) != "OK" { panic("a span was refused") }
     }

@@ -9,6 +9,8 @@ fn main() {
     check_deepest_trace()
     check_widest_trace()
     check_most_overlaps()
+    check_most_jobs()
+    check_most_jobs_spotted_late()
   })
 
   with_server("1G", [], () => check_span_limit(1_000_000))
@@ -54,6 +56,34 @@ fn check_most_overlaps() {
 
   expect_summary("PATH overlaps", "OK 2001 complete total=100000")
   expect_summary("SHARES app start", "OK 2 requests=1 skipped=0 total=100000")
+}
+
+// The jobs cover all of the root's time, and the one call still shows.
+fn check_most_jobs() {
+  report(["jobs 1 - 0 100000 app spawn", "jobs 2 1 10 90 db query"])
+  jobs = List.filled_by(max_spans - 2, i => "jobs {(i + 3).to_radix(16)} 1 {i} 200000 app job")
+  report(jobs, "JOB")
+
+  expect_summary("TREE jobs", "OK 10000 complete")
+  expect_summary("PATH jobs", "OK 3 complete total=100000")
+  expect_summary("SHARES app spawn", "OK 2 requests=1 skipped=0 total=100000")
+  expect_summary("BLAMED app job", "OK 0 requests=0 skipped=0 total=0")
+  expect_summary("BLAMED db query", "OK 1 requests=1 skipped=0 total=80")
+  expect_summary("JOB jobs ffff 1 0 1 app one too many", "ERR dropped")
+}
+
+// Every span comes by both commands, so half as many fill the trace.
+fn check_most_jobs_spotted_late() {
+  spans = List.filled_by(max_spans / 2, i => {
+    "late {(i + 1).to_radix(16)} {if i == 0 { "-" } else { "1" }} {i} 100000 app job"
+  })
+
+  report(spans)
+  expect_summary("PATH late", "OK 2 complete total=100000")
+  report(spans, "JOB")
+  expect_summary("TREE late", "OK 5000 complete")
+  expect_summary("PATH late", "OK 1 complete total=100000")
+  expect_summary("JOB late ffff 1 0 1 app one too many", "ERR dropped")
 }
 
 // Exactly this many spans are kept, and one more pushes out the oldest trace.
