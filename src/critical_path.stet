@@ -102,6 +102,8 @@ pub fn find(tree: Tree) -> List<Piece> fails Refusal {
     invariant every later in pending { is_right(tree, root, later) }
     invariant every piece in path { descends_from_root(tree, piece.span) }
     invariant every later in pending { descends_from_root(tree, later.piece.span) }
+    invariant every piece in path { not is_in_job(tree, piece.span) }
+    invariant every later in pending { not is_in_job(tree, later.piece.span) }
     invariant every piece in path { hides_no_call(tree, piece) }
     invariant every later in pending { not later.is_settled or hides_no_call(tree, later.piece) }
     invariant every piece in path { hides_no_late_call(tree, piece) }
@@ -128,6 +130,10 @@ pub fn find(tree: Tree) -> List<Piece> fails Refusal {
 
       prove every part in steps { descends_from_root(tree, part.piece.span) } by {
         if not part.is_settled { child_descends_from_root(tree, part.piece.span) }
+      }
+
+      prove every part in steps { not is_in_job(tree, part.piece.span) } by {
+        if not part.is_settled { call_is_outside_jobs(tree, step.piece.span, part.piece) }
       }
 
       prove every part in steps { not part.is_settled or hides_no_call(tree, part.piece) }
@@ -323,4 +329,9 @@ proof fn part_is_inside_ancestors(tree: Tree, whole: Piece, part: Piece) {
   require is_inside_ancestors(tree, whole), whole.start <= part.start, part.end <= whole.end
   require part.span == whole.span or is_call_of(tree, whole.span, part)
   claim is_inside_ancestors(tree, part)
+}
+
+proof fn call_is_outside_jobs(tree: Tree, parent: SpanId, call: Piece) {
+  require not is_in_job(tree, parent), is_call_of(tree, parent, call)
+  claim not is_in_job(tree, call.span)
 }
