@@ -1,5 +1,5 @@
 // Walks backward from a request's finish, to find the chain of spans that determined its length.
-part proofs/critical_path
+part proofs/critical_path, proofs/jobs
 
 import ./blame {
   awaited_child, awaited_descendant, has_ended, is_last_to_end, is_to_blame, overlaps_slightly,
@@ -145,6 +145,45 @@ pub fn find(tree: Tree) -> List<Piece> fails Refusal {
   proof cover_adds_up(path, root.start, root.end)
 
   path
+}
+
+// Each microsecond goes to the span that would have had it if some of the jobs had never run.
+pub proof fn jobs_change_no_time(tree: Tree, without: Tree) {
+  require lacks_only_jobs(tree, without)
+  claim if find(tree) returns path and find(without) returns other_path {
+    every piece in path {
+      every other in other_path {
+        if piece.start < other.end and other.start < piece.end { piece.span == other.span }
+      }
+    }
+  }
+
+  if find(tree) returns path and find(without) returns other_path {
+    root = without.spans[without.roots()[0]]
+    prove tree.spans[tree.roots()[0]] == root
+    prove every piece in path {
+      every other in other_path {
+        if piece.start < other.end and other.start < piece.end { piece.span == other.span }
+      }
+    } by {
+      if piece.start < other.end and other.start < piece.end {
+        same_span_is_to_blame(
+          tree,
+          without,
+          root,
+          max(piece.start, other.start),
+          piece.span,
+          other.span,
+        )
+      }
+    }
+  }
+}
+
+// `without` has just the spans of `tree`, less any number of jobs and spans below jobs.
+spec fn lacks_only_jobs(tree: Tree, without: Tree) -> Bool {
+  (every id, span in without.spans { tree.spans.get(id) == span })
+    and every id, _ in tree.spans { without.spans.has(id) or is_in_job(tree, id) }
 }
 
 // Returns the part of each child that's inside the parent's piece, in order of their ends. That
