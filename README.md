@@ -66,12 +66,31 @@ Request b waited for 400 of its 500 microseconds. Its path shows when:
     1420 1450 30 2 cart load
     1450 1500 50 1 web home
 
+## When to use JOB
+Send a span by `JOB` if its parent starts it and never waits for it, such as an audit write or a cache fill. The times can't tell such work from a call that timed out, so as a `SPAN` it can take the time of the calls that were really waited for. Keep `SPAN` for anything that the parent did wait for, even if it gave up.
+
+    SPAN a 1 - 0 100 web checkout
+    JOB a 2 1 5 500 audit write
+    SPAN a 3 1 10 90 db query
+
+    > PATH a
+    OK 3 complete total=100
+    0 10 10 1 web checkout
+    10 90 80 3 db query
+    90 100 10 1 web checkout
+
+- A job isn't one of its parent's calls, even if it ends first. `PATH`, `SHARES` and `BLAMED` leave it out with everything below it, so its own calls can still come by `SPAN`.
+- It's still in the tree, and counts in the status and toward the limits. `TREE` writes `~` after the id on its own line, as in `1 2~ 1 5 500 audit write`.
+- If it has already come by `SPAN`, send it again by `JOB` with every field the same. That's no conflict, but it counts as two spans toward the limits, and can't be undone. If a field differs they conflict, and the version that's used is a job only if that version came by `JOB`.
+- A root that's sent by `JOB` is still a request, with a path of its own.
+
 ## The protocol
 Each request is one line of words. You can send many without waiting, as long as you keep reading the replies. A reply that begins `OK n` is followed by n lines.
 
 | Request | Reply | Each line after it |
 |-|-|-|
 | `SPAN trace id parent start end service operation` | `OK` | |
+| `JOB trace id parent start end service operation` | `OK` | |
 | `TREE trace` | `OK n status` | `depth id parent start end service operation`, or `0 id missing` for a parent that hasn't arrived |
 | `PATH trace` | `OK n status total=T` | `start end length id service operation`, earliest first |
 | `SHARES [options] [service operation]` | `OK n requests=R skipped=S total=T` | `percent time requests service operation`, largest first |
@@ -103,7 +122,7 @@ With the same options, `SHARES`, `REQUESTS` and `BLAMED` choose the same complet
 The options are the leading words that contain `=`, in any order. One `--` may follow them or stand in their place, and a service that has `=` in its name, or is named `--`, needs it. They're checked before the rest of the line. `ERR bad_option` means that one is unknown, repeated, malformed or out of range, that `SHARES` was given a `limit`, or that `from` is after `to` or `min` is over `max`.
 
 ## How the path is found
-The walk starts at the root's end. A span was waiting for the child that ended last, and before that for the last child to have ended by the time that one began. The time in between is its own. Each of those children is divided in the same way. A child is first trimmed to fit inside its parent, so one that starts at or after its parent's end is left out.
+The walk starts at the root's end. It passes over jobs as if they had never run. A span was waiting for the child that ended last, and before that for the last child to have ended by the time that one began. The time in between is its own. Each of those children is divided in the same way. A child is first trimmed to fit inside its parent, so one that starts at or after its parent's end is left out.
 
 Services' clocks never quite agree, so the walk allows a slight overlap. When it steps back to the start of a call on the path, a sibling that began earlier and is still running counts as ending at that moment, if it runs on for at most 2,000 microseconds, and for at most a quarter of its length. Both are measured once it's trimmed to fit its parent. If it's chosen, it's cut at that moment, and its own children are trimmed to fit what's left. The later call keeps the overlap. A sibling that really ended then comes first, and otherwise the one that overran least. A greater overlap means that the two ran in parallel. No span's times are shifted, and `TREE` shows them as sent.
 
@@ -116,21 +135,23 @@ The memory limit is `STET_MEMORY`, as in `STET_MEMORY=2G`, or else the container
 
 ## What's proved
 **Keeping spans**
-- Adding a span changes no kept trace, except that its own gains that span. Only a span that matches in every field is taken for a repeat. Making room removes whole traces or nothing.
+- Adding a span changes no kept trace, except that its own gains that span. Only a span that matches in every field, and in whether it's a job, is taken for a repeat. Making room removes whole traces or nothing.
 - While the store's counts of spans, traces and bytes are under its limits, it accepts a span and drops nothing. A span is refused if its trace is remembered as dropped.
 - Reading a trace gives exactly the spans that are kept for it.
 
 **Trees**
 - The same spans, in any order and with any repeats, give an identical tree. It has a span for every id that was received, each under the parent that it names, and no span that wasn't received. A place is held for each parent that hasn't come.
-- Of different spans with one id, the one that NOTES.md names is used.
-- A tree is `conflicting` exactly when different spans share an id. Otherwise it's `complete` exactly when it has one root and every span descends from it.
+- Of different spans with one id, the one that NOTES.md names is used. It's a job exactly when that version was received as one.
+- A tree is `conflicting` exactly when spans with one id differ in more than being a job. Otherwise it's `complete` exactly when it has one root and every span descends from it.
 
 **Paths**
 - A tree has a path exactly when it has one root. The pieces run from the root's start to its end with no gap or overlap, and add up to its duration.
 - Each microsecond is blamed on the span that the walk above and the tie rules in NOTES.md name. src/blame.stet states those rules, apart from the code.
 - A blamed span descends from the root, and is blamed only for time when it and all of its ancestors were running. Work that starts at or after its parent's end is never blamed, and nor is anything below it.
-- A span is never blamed for the last microsecond of one of its children.
-- A span isn't blamed in place of a child that ran slightly late. If a child is still running when a piece of its parent's own time ends, it runs on for over 2,000 microseconds, or for over a third as long as it ran in that piece.
+- A job that has a parent is never blamed, and nor is anything below it.
+- If any of those jobs, or of the spans below them, are taken out of a tree, each microsecond is still blamed on the same span.
+- A span is never blamed for the last microsecond of one of its calls, which are its children that aren't jobs.
+- A span isn't blamed in place of a call that ran slightly late. If a call is still running when a piece of its parent's own time ends, it runs on for over 2,000 microseconds, or for over a third as long as it ran in that piece.
 
 **Reports**
 - A request whose root passes `from`, `to`, `min`, `max` and any named root is let through if it's complete. If it isn't, or if it has no root, it's counted as skipped. No other request is either.
@@ -153,6 +174,6 @@ These are only tested:
 - **The whole server.** Generated spans go in through a simulated connection, and the tests check that order and repeats don't change the replies, that a `PATH` covers its root, and that the paths add up to `SHARES`. All three reports, with generated options, are compared with a slow model that works from the replies to `TREE` and `PATH`, so their agreement with each other is tested, and not proved. Other tests have senders and reports at work together, and change or drop a slow request between its ranking and its counting.
 - **Limits.** The store's counts of spans and bytes, which traces are dropped, that their ids are remembered and for how long, and that a span is kept when others make room for it are compared with a slow model. The flags are tested through `main`, and the default limits on the built program.
 - **Memory.** The sizes in src/memory.stet, and so the amounts that are reserved, are estimates. The built program is tested full, and beside stalled readers and idle connections. That includes the `ERR busy` for a read that gives up waiting because its client has closed its sending side. If memory runs short anyway, a span is refused and a trace is dropped even below the limits, which is tested with a simulated shortage.
-- **Requests and replies.** That's parsing, including options, the columns of each line, the order and depths of a `TREE`, percentages, the `others` line, the order of equal shares, where one piece of a span's time ends and its next begins, and the timeouts.
+- **Requests and replies.** That's parsing, including options and that `JOB` makes a job, the columns of each line, the order, depths and `~` marks of a `TREE`, percentages, the `others` line, the order of equal shares, where one piece of a span's time ends and its next begins, and the timeouts.
 
 The ranges of ids, times and names are checked at run time, as each line is read. That senders aren't held up by a report was measured by hand: with 100,000 traces, the longest wait was 35 ms. No test has a read wait the whole 30 seconds for memory.
