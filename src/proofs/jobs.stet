@@ -61,7 +61,6 @@ proof fn same_child_is_awaited(tree: Tree, without: Tree, parent: Piece, now: In
   same_child_ends_last(tree, without, parent, now)
   if tree.spans.values().first_where(span => is_last_to_end(tree, parent, now, span)) is some(child)
       and trimmed(child, parent) is some(call) {
-    call_is_outside_jobs(tree, parent.span, call)
     same_child_is_awaited(tree, without, parent, call.start, tick)
   }
 }
