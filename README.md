@@ -136,12 +136,12 @@ The memory limit is `STET_MEMORY`, as in `STET_MEMORY=2G`, or else the container
 ## What's proved
 **Keeping spans**
 - Adding a span changes no kept trace, except that its own gains that span. Only a span that matches in every field, and in whether it's a job, is taken for a repeat. Making room removes whole traces or nothing.
-- While the store's counts of spans, traces and bytes are under its limits, it accepts a span and drops nothing. A span is refused if its trace is remembered as dropped.
+- A span is refused if its trace is remembered as dropped. Otherwise, if it fits within every limit, including the 10,000 spans for one trace, the store accepts it and drops nothing.
 - Reading a trace gives exactly the spans that are kept for it.
 
 **Trees**
 - The same spans, in any order and with any repeats, give an identical tree. It has a span for every id that was received, each under the parent that it names, and no span that wasn't received. A place is held for each parent that hasn't come.
-- Of different spans with one id, the one that NOTES.md names is used. It's a job exactly when that version was received as one.
+- Of different spans with one id, the one that ends last is used, and NOTES.md says who wins a tie. It's a job exactly when that version was received as one.
 - A tree is `conflicting` exactly when spans with one id differ in more than being a job. Otherwise it's `complete` exactly when it has one root and every span descends from it.
 
 **Paths**
@@ -149,31 +149,31 @@ The memory limit is `STET_MEMORY`, as in `STET_MEMORY=2G`, or else the container
 - Each microsecond is blamed on the span that the walk above and the tie rules in NOTES.md name. src/blame.stet states those rules, apart from the code.
 - A blamed span descends from the root, and is blamed only for time when it and all of its ancestors were running. Work that starts at or after its parent's end is never blamed, and nor is anything below it.
 - A job that has a parent is never blamed, and nor is anything below it.
-- If any of those jobs, or of the spans below them, are taken out of a tree, each microsecond is still blamed on the same span.
+- The other spans get just the time on a path that they'd have had without that job. A job still counts in its trace's status, so a gap or a conflict in its part of the tree keeps the whole request out of the reports.
 - A span is never blamed for the last microsecond of one of its calls, which are its children that aren't jobs.
-- A span isn't blamed in place of a call that ran slightly late. If a call is still running when a piece of its parent's own time ends, it runs on for over 2,000 microseconds, or for over a third as long as it ran in that piece.
+- A piece of a span's own time never ends just before one of its calls does. A call that's still running then goes on for over 2,000 microseconds, or for over a third as long as it ran in that piece. This doesn't keep every slightly late call on the path: one can lose a tie to a short sibling that overran less, and most of its time then goes to the parent.
 
 **Reports**
-- A request whose root passes `from`, `to`, `min`, `max` and any named root is let through if it's complete. If it isn't, or if it has no root, it's counted as skipped. No other request is either.
-- Each pass of a report that finishes has looked up every trace on its list, and put each one that it found to that test. It hands on each request that's let through, as it was at that moment, and no other.
+- The filters are `from`, `to`, `min`, `max` and any named root. A request is let through exactly when it's complete and its root passes them all. It's counted as skipped exactly when it isn't complete, and has either no root or one that passes.
+- A report that finishes has checked every trace on its list that's still kept. It goes on with just those that were let through, each as it was when it was checked.
 - Of the requests that were ranked, `slowest` takes its percentage, rounded up. None is left out for a faster one, or for an equally slow one with a later id.
 - In `SHARES`, each piece of a counted request's path adds its time to its own span's operation, and the request counts once for each operation on its path. The operations' times add up to the counted requests' durations. The operations that are chosen for listing are the largest, in order.
 - `REQUESTS` records each request with its root and its duration. `BLAMED` records one exactly when its operation is on the path, with the time that the request adds to that operation in `SHARES`. Their totals are the sums of those times.
 - The requests that are chosen for listing are those with the most time, in order, and a tie goes to the first id.
 
 **Connections**
-- A request reads no trace until it has reserved memory. It flushes earlier replies before it waits for that memory, or for a report's turn.
-- If a request can't get that memory, it fails with the reason that the server is full, and never with a refusal such as `unknown_trace`.
+- `TREE`, `PATH` and the reports read no trace until they have reserved memory. Earlier replies are sent before any wait for that memory, or for a report's turn.
+- A read that can't get that memory fails because the server is full, and never with a refusal such as `unknown_trace`.
 
-Building a tree, finding its status or its path, and adding it to a tally never loop forever, even if spans form a cycle.
+Building a tree, finding its status or its path, and adding it to `SHARES` never loop forever, even if spans form a cycle. Listing a cycle in `TREE` is only tested.
 
 ### Where the proofs stop
-Each is about one function, in the calls that return, so none rules out a panic, running out of memory or being slow. Apart from what's listed above, the code that joins those functions to each other and to a connection isn't proved. So only tests show that a tree is built from all of a trace's kept spans, that a report counts each trace just once, and that it ranks every request and then reads just the slowest.
+Each proof is about what one function does when it returns, so none rules out a panic, running out of memory or being slow. Apart from what's listed above, the code that joins those functions to each other and to a connection isn't proved. So only tests show that a tree is built from all of a trace's kept spans, that a report counts each trace just once, and that it ranks every request and then reads just the slowest.
 
 These are only tested:
 - **The whole server.** Generated spans go in through a simulated connection, and the tests check that order and repeats don't change the replies, that a `PATH` covers its root, and that the paths add up to `SHARES`. All three reports, with generated options, are compared with a slow model that works from the replies to `TREE` and `PATH`, so their agreement with each other is tested, and not proved. Other tests have senders and reports at work together, and change or drop a slow request between its ranking and its counting.
 - **Limits.** The store's counts of spans and bytes, which traces are dropped, that their ids are remembered and for how long, and that a span is kept when others make room for it are compared with a slow model. The flags are tested through `main`, and the default limits on the built program.
 - **Memory.** The sizes in src/memory.stet, and so the amounts that are reserved, are estimates. The built program is tested full, and beside stalled readers and idle connections. That includes the `ERR busy` for a read that gives up waiting because its client has closed its sending side. If memory runs short anyway, a span is refused and a trace is dropped even below the limits, which is tested with a simulated shortage.
-- **Requests and replies.** That's parsing, including options and that `JOB` makes a job, the columns of each line, the order, depths and `~` marks of a `TREE`, percentages, the `others` line, the order of equal shares, where one piece of a span's time ends and its next begins, and the timeouts.
+- **Requests and replies.** That's parsing, including options and that `JOB` makes a job, the columns of each line, that a `TREE` lists every span and missing parent once, its order, depths and `~` marks, percentages, the `others` line, the order of equal shares, where one piece of a span's time ends and its next begins, and the timeouts.
 
 The ranges of ids, times and names are checked at run time, as each line is read. That senders aren't held up by a report was measured by hand: with 100,000 traces, the longest wait was 35 ms. No test has a read wait the whole 30 seconds for memory.
