@@ -10,11 +10,11 @@ const max_span_bytes = span_overhead + 2 * max_name_size
 const max_dropped_id_bytes = 1_000
 
 // Assembling a trace can take this many times its size.
-pub const assembly_factor = 3
+pub const assembly_factor = 2
 
 // Answering for one can take more. The most is for a path, which needs the tree, up to two lines
 // for each span, and those lines again as a reply.
-pub const reading_factor = 5
+pub const reading_factor = 4
 
 pub fn span_bytes(span: Span) -> Size {
   span_overhead + span.operation.service.size + span.operation.name.size
@@ -23,15 +23,22 @@ pub fn span_bytes(span: Span) -> Size {
 // The store's tables hold several copies of a trace's id.
 pub fn empty_trace_bytes(trace_id: Name) -> Size { 448 + 4 * trace_id.size }
 
+// The most that a report holds for these spans and traces, which is when every span has its own
+// operation and every request is ranked. It shares the store's names, but copies the ids.
+pub fn tally_bytes(spans: Size, traces: Size, id_bytes: Size) -> Int {
+  160 * spans + 224 * traces + 4 * id_bytes
+}
+
 // Lowers the limits so that a full store can still be read. The runtime stops readers once 75% of
 // the memory is in use, so traces and their readers get 60%, and dropped ids get 10%.
 pub fn fit(limits: Limits, memory: Int) -> Limits {
   room = memory / 5 * 3
 
-  // A report can take as much as the store, if every span has its own operation. Beside those two
-  // there's room to read the largest trace, which in a small store is all of it.
-  largest_reading = reading_factor * limits.spans_per_trace * max_span_bytes
-  bytes = max((room - largest_reading) / 2, room / (2 + reading_factor))
+  // As much again as the store is left for a report, and for pages that are partly used. Beside
+  // those there's room to hold and read the largest trace, which in a small store is all of it.
+  factor = 1 + reading_factor
+  for_largest = factor * limits.spans_per_trace * max_span_bytes
+  bytes = max((room - for_largest) / 2, room / (2 + factor))
   dropped_ids = min(limits.dropped_ids, memory / 10 / max_dropped_id_bytes)
   Limits { ..limits, bytes, dropped_ids }
 }

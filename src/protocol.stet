@@ -1,7 +1,7 @@
 // Parses a line into a request. README.md describes the protocol.
 import ./choice { Choice, Filter, Permille }
 import ./refusal { Refusal }
-import ./span { Name, Operation, Span, SpanId, Time }
+import ./span { Name, Operation, operation_of, Span, SpanId, Time }
 
 pub type Request =
   | span(trace: Name, span: Span)
@@ -124,7 +124,7 @@ fn parse_trace(arguments: [[u8]]) -> Name {
 // An operation comes last on its line, so that its name can have spaces, as "GET /cart" does.
 fn parse_operation(words: [[u8]]) -> Operation {
   [service, _, ..] = words else fail Refusal.bad_arguments
-  Operation { service: parse_name(service), name: parse_name(words[1..].join(" ")) }
+  operation_of(parse_name(service), parse_name(words[1..].join(" ")))
 }
 
 // Names end up on readers' terminals, so a sender mustn't be able to put escape codes in them.

@@ -1,11 +1,11 @@
 test "a span's operation is the rest of its line" {
-  operation = Operation { service: "web", name: "GET /café" }
+  operation = operation_of("web", "GET /café")
   expect parse("SPAN t1 0A 1f 5 9 web  GET \t/café ")
     == :span("t1", Span { id: 10, parent: 31, start: 5, end: 9, operation })
 }
 
 test "a root has no parent, and ids and times use their whole range" {
-  operation = Operation { service: "a", name: "b" }
+  operation = operation_of("a", "b")
   root = Span { id: u64.max_value(), parent: none, start: 0, end: Int.max_value(), operation }
   expect parse("SPAN t ffffffffffffffff - 0 9223372036854775807 a b") == :span("t", root)
 }
@@ -21,7 +21,7 @@ test "a span's numbers are read as they were written" (
     parent,
     start: min(a, b),
     end: max(a, b),
-    operation: Operation { service: "Web", name: "Get" },
+    operation: operation_of("Web", "Get"),
   }
 
   parent_word = parent.map(number => number.to_radix(16)) else "-"
@@ -33,7 +33,7 @@ test "a name can have 256 bytes" {
   name: Name = "é".repeat(128)
   expect parse("PATH {name}") == :path(name)
   expect parse("SHARES {name} {name}")
-    == :report(:shares, Choice { filter: Filter { operation: Operation { service: name, name } } })
+    == :report(:shares, Choice { filter: Filter { operation: operation_of(name, name) } })
   expect parse("PATH {name}x") fails :bad_name
 }
 
@@ -84,7 +84,7 @@ fn refusal_of(line: Str) -> Refusal? {
 }
 
 test "options come in any order, before the root" {
-  operation = Operation { service: "web", name: "GET /?min=1" }
+  operation = operation_of("web", "GET /?min=1")
   expect parse("SHARES max=9223372036854775807 to=02 min=0 from=2 web GET /?min=1")
     == :report(:shares, Choice {
       filter: Filter { operation, from: 2, to: 2, min: 0, max: Int.max_value() },
@@ -93,7 +93,7 @@ test "options come in any order, before the root" {
 
 test "one -- ends the options" {
   service: Name = each("k=v", "min=1", "--", "web")
-  operation = Operation { service, name: "--" }
+  operation = operation_of(service, "--")
   expect parse("SHARES -- {service} --")
     == :report(:shares, Choice { filter: Filter { operation } })
   expect parse("SHARES min=3 -- {service} --")
@@ -139,7 +139,7 @@ test "a bad percentage is refused" {
 expect parse("SHARES slowest=1 slowest=1") fails :bad_option
 
 test "BLAMED's operation isn't a filter on the root" {
-  operation = Operation { service: "db", name: "lock row" }
+  operation = operation_of("db", "lock row")
   expect parse("BLAMED db lock row") == :report(:blamed(operation, 20), Choice {})
   expect parse("BLAMED limit=3 -- db lock row") == :report(:blamed(operation, 3), Choice {})
 }

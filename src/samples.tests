@@ -1,8 +1,8 @@
 // Spans for the other modules' tests.
 import random
-import ./span { Name, Operation, Span, SpanId, Time }
+import ./span { Name, Operation, operation_of, Span, SpanId, Time }
 
-pub fn named(name: Name) -> Operation { Operation { service: "app", name } }
+pub fn named(name: Name) -> Operation { operation_of("app", name) }
 
 pub fn sample(id: SpanId, parent: SpanId?, start: Time, end: Time, name: Name = "work") -> Span {
   Span { id, parent, start, end, operation: named(name) }

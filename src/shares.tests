@@ -1,6 +1,7 @@
 import ./samples { named, rooted, sample, Sketch }
 import ./span { Span }
 import ./tree { assemble }
+import ./span { operation_of }
 
 fn tally_of(traces: [List<Span>]) -> Tally {
   var tally = Tally()
@@ -19,7 +20,7 @@ test "an operation's time adds up, and each request counts once" {
 }
 
 test "equal shares are in order of service, and then of operation" {
-  other_service = Operation { service: "api", name: "z" }
+  other_service = operation_of("api", "z")
   tally = tally_of([
     [sample(1, none, 0, 5, "b")],
     [sample(1, none, 0, 5, "a")],

@@ -10,11 +10,18 @@ pub const max_name_size = 256
 
 pub type Name = Text where 1 <= it.size <= max_name_size
 
-pub data Operation { service: Name, name: Name }
-pub Operation is Ordered
+pub data Names { service: Name, name: Name }
+pub Names is Ordered
 
-pub Operation is Shown {
+pub Names is Shown {
   fn text(self) -> Text { "{@service} {@name}" }
+}
+
+// Copies of an operation share its names, so a report needs no room for those that the store has.
+pub type Operation = Frozen<Names>
+
+pub fn operation_of(take service: Name, take name: Name) -> Operation {
+  Frozen.of(Names { service, name })
 }
 
 pub data Span {

@@ -3,7 +3,7 @@
 // A trace is kept or dropped as a whole. Keeping only the spans that fit would make its tree depend
 // on their order, and blame parents for their lost children.
 import shared_state { KeyQueue, SharedState, Table, Visitor }
-import ./memory { assembly_factor, empty_trace_bytes, reading_factor, span_bytes }
+import ./memory { assembly_factor, empty_trace_bytes, reading_factor, span_bytes, tally_bytes }
 import ./refusal { Refusal }
 import ./span { Name, Span }
 
@@ -27,6 +27,7 @@ pub type State {
   traces: Table<Name, Trace> = Table(),
   span_count: Size = 0,
   bytes: Size = 0,
+  id_bytes: Size = 0,  // the total size of the traces' ids
   quietest_first: KeyQueue<Name> = KeyQueue(),
 
   // Without these, a dropped trace's late root would look like a complete request.
@@ -74,6 +75,7 @@ pub fn State.add(edit self, trace_id: Name, span: Span) -> Bool {
   if kept.spans.has(span) { return true }
 
   bytes = span_bytes(span) + if kept.spans.is_empty() { empty_trace_bytes(trace_id) } else { 0 }
+  if kept.spans.is_empty() { @id_bytes += trace_id.size }
   kept.spans.put(span, ())
   kept.bytes += bytes
   @span_count += 1
@@ -118,6 +120,7 @@ fn State.drop_quietest(edit self) {
 fn State.drop_trace(edit self, trace_id: Name) {
   @span_count -= @traces.at(trace_id).spans.size()
   @bytes -= @traces.at(trace_id).bytes
+  @id_bytes -= trace_id.size
   @traces.remove(trace_id)
   @quietest_first.remove(trace_id)
   @dropped.push_back(trace_id)
@@ -161,11 +164,11 @@ pub fn State.bytes_to_read(self, trace_id: Name) -> Int {
   reading_factor * (@traces.get(trace_id)?.bytes else 0)
 }
 
-// A report holds its tally or roster, which can take as much as the store, and one trace at a time.
+// A report holds its tally or roster, and one trace at a time.
 pub fn State.bytes_to_report(self) -> Int {
   var largest = 0
   @traces.each((_, kept) => { largest = max(largest, kept.bytes) })
-  @bytes + assembly_factor * largest
+  tally_bytes(@span_count, @traces.size(), @id_bytes) + assembly_factor * largest
 }
 
 // Returns false for a repeat, and for a dropped trace's late span.

@@ -1,5 +1,5 @@
 import ./samples { Few, sample }
-import ./span { Operation }
+import ./span { operation_of }
 
 const small = Limits { spans: 5, traces: 3, spans_per_trace: 3, dropped_ids: 2 }
 
@@ -28,8 +28,8 @@ test "a span that differs from a kept one in any field isn't a repeat" {
     Span { ..first, parent: none },
     Span { ..first, start: 3 },
     Span { ..first, end: 8 },
-    Span { ..first, operation: Operation { service: "other", name: "work" } },
-    Span { ..first, operation: Operation { service: "app", name: "other" } },
+    Span { ..first, operation: operation_of("other", "work") },
+    Span { ..first, operation: operation_of("app", "other") },
   )
   var state = State { limits: small }
   for span in each([first, second, first], [second, first, second]) { expect state.add("a", span) }
@@ -136,6 +136,7 @@ fn expect_same_as_model(limits: Limits, arrivals: [(Few, Few)]) {
     expect state.trace_ids().sorted() == model.kept.map(trace => copy trace.0).sorted()
     for (id, spans) in model.kept { expect Set.of(state.spans_of(id)) == spans }
     expect state.dropped.keys() == model.dropped
+    expect state.id_bytes == model.kept.sum(trace => trace.0.size)
   }
 }
 

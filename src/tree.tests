@@ -1,6 +1,6 @@
 import random
 import ./samples { job, sample, Sketch, tangled }
-import ./span { Operation }
+import ./span { operation_of }
 
 test "a place is held for each parent until it arrives" {
   var received: List<Span> = [sample(3, 2, 20, 30)]
@@ -33,15 +33,15 @@ test "of two spans with one id, the one that ends later is used" {
 }
 
 test "a tie goes to the greater start, then parent, service and operation" {
-  var used = Span { ..sample(1, 5, 4, 9), operation: Operation { service: "m", name: "m" } }
+  var used = Span { ..sample(1, 5, 4, 9), operation: operation_of("m", "m") }
 
   // Each of these loses on one field, though it would win on all the later ones.
   var other = each(
-    Span { ..used, start: 3, parent: 6, operation: Operation { service: "z", name: "z" } },
-    Span { ..used, parent: 4, operation: Operation { service: "z", name: "z" } },
-    Span { ..used, parent: none, operation: Operation { service: "z", name: "z" } },
-    Span { ..used, operation: Operation { service: "a", name: "z" } },
-    Span { ..used, operation: Operation { service: "m", name: "a" } },
+    Span { ..used, start: 3, parent: 6, operation: operation_of("z", "z") },
+    Span { ..used, parent: 4, operation: operation_of("z", "z") },
+    Span { ..used, parent: none, operation: operation_of("z", "z") },
+    Span { ..used, operation: operation_of("a", "z") },
+    Span { ..used, operation: operation_of("m", "a") },
   )
 
   // How they were sent makes no difference.
