@@ -4,6 +4,7 @@
 // on their order, and blame parents for their lost children.
 import shared_state { KeyQueue, SharedState, Table, Visitor }
 import ./memory { assembly_factor, empty_trace_bytes, reading_factor, span_bytes, tally_bytes }
+import ./operation_pool { OperationPool }
 import ./refusal { Refusal }
 import ./span { Name, Span }
 
@@ -29,6 +30,7 @@ pub type State {
   bytes: Size = 0,
   id_bytes: Size = 0,  // the total size of the traces' ids
   quietest_first: KeyQueue<Name> = KeyQueue(),
+  operations: OperationPool = OperationPool(),
 
   // Without these, a dropped trace's late root would look like a complete request.
   dropped: KeyQueue<Name> = KeyQueue(),
@@ -39,6 +41,7 @@ fn Trace.visit_tables(edit self, edit visitor: Visitor) { @spans.visit(edit visi
 fn State.visit_tables(edit self, edit visitor: Visitor) {
   @traces.visit_with_rows(edit visitor, Trace.visit_tables)
   @quietest_first.visit(edit visitor)
+  @operations.visit(edit visitor)
   @dropped.visit(edit visitor)
 }
 
@@ -76,7 +79,7 @@ pub fn State.add(edit self, trace_id: Name, span: Span) -> Bool {
 
   bytes = span_bytes(span) + if kept.spans.is_empty() { empty_trace_bytes(trace_id) } else { 0 }
   if kept.spans.is_empty() { @id_bytes += trace_id.size }
-  kept.spans.put(span, ())
+  kept.spans.put(Span { ..span, operation: @operations.share(span.operation) }, ())
   kept.bytes += bytes
   @span_count += 1
   @bytes += bytes
