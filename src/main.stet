@@ -8,6 +8,7 @@ import runtime
 import tasks
 import server/listener
 import ./memory
+import ./room
 import ./state { Limits, Quota, Shared }
 import ./talk
 
@@ -31,6 +32,7 @@ fn main() {
       port => Console.line("listening on {address.line_with_port(port)}"),
       connection => talk.handle_connection(edit connection),
       talk.send_goodbye,
+      background: () => room.keep_free(limits.bytes),
     )
     if not has_listened { tasks.quit(1) }
   }

@@ -23,6 +23,10 @@ pub fn span_bytes(span: Span) -> Size {
 // The store's tables hold several copies of a trace's id.
 pub fn empty_trace_bytes(trace_id: Name) -> Size { 448 + 4 * trace_id.size }
 
+pub fn max_trace_bytes(limits: Limits) -> Int {
+  empty_trace_bytes("x".repeat(max_name_size)) + limits.spans_per_trace * max_span_bytes
+}
+
 // The most that a report holds for these spans and traces, which is when every span has its own
 // operation and every request is ranked. It shares the store's names, but copies the ids.
 pub fn tally_bytes(spans: Size, traces: Size, id_bytes: Size) -> Int {
@@ -42,3 +46,12 @@ pub fn fit(limits: Limits, memory: Int) -> Limits {
   dropped_ids = min(limits.dropped_ids, memory / 10 / max_dropped_id_bytes)
   Limits { ..limits, bytes, dropped_ids }
 }
+
+// What a reader can reserve while no other is at work. The listener holds back a 64th of the
+// memory, and up to a 32nd may be in the store's pages without being measured as long-lived.
+pub fn free_for_readers(memory: Int, long_lived: Int) -> Int {
+  memory / 4 * 3 - memory / 64 - memory / 32 - long_lived
+}
+
+// How much is kept free beyond what a reader needs.
+pub fn slack(memory: Int) -> Int { memory / 64 }

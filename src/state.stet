@@ -3,7 +3,9 @@
 // A trace is kept or dropped as a whole. Keeping only the spans that fit would make its tree depend
 // on their order, and blame parents for their lost children.
 import shared_state { KeyQueue, SharedState, Table, Visitor }
-import ./memory { assembly_factor, empty_trace_bytes, reading_factor, span_bytes, tally_bytes }
+import ./memory {
+  assembly_factor, empty_trace_bytes, max_trace_bytes, reading_factor, span_bytes, tally_bytes,
+}
 import ./operation_pool { OperationPool }
 import ./refusal { Refusal }
 import ./span { Name, Span }
@@ -28,7 +30,8 @@ pub type State {
   traces: Table<Name, Trace> = Table(),
   span_count: Size = 0,
   bytes: Size = 0,
-  id_bytes: Size = 0,  // the total size of the traces' ids
+  pub readonly added: Int = 0,  // how many spans have ever been added
+  id_bytes: Size = 0,           // the total size of the traces' ids
   quietest_first: KeyQueue<Name> = KeyQueue(),
   operations: OperationPool = OperationPool(),
 
@@ -82,6 +85,7 @@ pub fn State.add(edit self, trace_id: Name, span: Span) -> Bool {
   kept.spans.put(Span { ..span, operation: @operations.share(span.operation) }, ())
   kept.bytes += bytes
   @span_count += 1
+  @added += 1
   @bytes += bytes
   if kept.spans.size() > min(@limits.spans_per_trace, @limits.spans) or kept.bytes > @limits.bytes {
     @drop_trace(trace_id)
@@ -90,19 +94,38 @@ pub fn State.add(edit self, trace_id: Name, span: Span) -> Bool {
 
   @quietest_first.remove(trace_id)
   @quietest_first.push_back(trace_id)
-  spec full = self
+  @drop_excess()
+  true
+}
+
+fn State.drop_excess(edit self) {
+  claim only_drops(old self, self)
+  claim identical(self, old self) or (old self).is_over_limits()
+
   while @is_over_limits() {
-    invariant only_drops(full, self)
-    invariant identical(self, full) or full.is_over_limits()
+    invariant only_drops(old self, self)
+    invariant identical(self, old self) or (old self).is_over_limits()
 
     @drop_quietest()
   }
-
-  true
 }
 
 fn State.is_over_limits(self) -> Bool {
   @span_count > @limits.spans or @traces.size() > @limits.traces or @bytes > @limits.bytes
+}
+
+// Drops a hundredth of the store's full share, and stops new spans from taking its place.
+pub fn State.lower_byte_limit(edit self, share: Quota) {
+  claim only_drops(old self, self)
+
+  @limits.bytes = max(@bytes - share.ceil_div(100), 1)
+  @drop_excess()
+}
+
+pub fn State.raise_byte_limit(edit self, share: Quota) {
+  claim identical(@traces, old @traces)
+
+  @limits.bytes = min(@limits.bytes + share.ceil_div(100), share)
 }
 
 // This is for when memory runs out before the limits are reached. It forgets old ids too, or they
@@ -168,10 +191,22 @@ pub fn State.bytes_to_read(self, trace_id: Name) -> Int {
 }
 
 // A report holds its tally or roster, and one trace at a time.
-pub fn State.bytes_to_report(self) -> Int {
+pub fn State.bytes_to_report(self) -> Int { @bytes_to_tally() + assembly_factor * @largest_bytes() }
+
+// Whether `free` bytes are enough for a report, and for a read of any one trace.
+pub fn State.can_be_read_in(self, free: Int) -> Bool {
+  fitting = min((free - @bytes_to_tally()) / assembly_factor, free / reading_factor)
+
+  // This is asked often, so it only looks at every trace if one could be too large.
+  @traces.is_empty() or max_trace_bytes(@limits) <= fitting or @largest_bytes() <= fitting
+}
+
+fn State.bytes_to_tally(self) -> Int { tally_bytes(@span_count, @traces.size(), @id_bytes) }
+
+fn State.largest_bytes(self) -> Int {
   var largest = 0
   @traces.each((_, kept) => { largest = max(largest, kept.bytes) })
-  tally_bytes(@span_count, @traces.size(), @id_bytes) + assembly_factor * largest
+  largest
 }
 
 // Returns false for a repeat, and for a dropped trace's late span.

@@ -10,6 +10,7 @@ import ./choice { Choice, Permille, Sieve }
 import ./protocol { Report, Request }
 import ./refusal { Refusal }
 import ./replies
+import ./room
 import ./roster { Roster }
 import ./shares { Tally }
 import ./span { Name, Span }
@@ -98,8 +99,10 @@ fn load_tree(trace_id: Name) -> Tree {
 // A report reads every trace, so running many at once would only slow the senders down.
 fn run_report<E>(kind: Report, choice: Choice, reserve_memory: fn(Int) fails E) -> Text {
   reply = slots.run_when_free("reports", () => 1, 30s, () => {
+    room.wait_until_made()
     reserve_memory(shared_state.read(Shared, state => state.bytes_to_report()))
-    build_report(kind, choice) else fail Refusal.busy
+    built = room.exclusively(30s, () => build_report(kind, choice) else fail Refusal.busy)
+    built else fail Refusal.busy
   })
 
   reply else fail Refusal.busy

@@ -75,6 +75,17 @@ pub fn report(spans: [Text], command: Str = "SPAN") {
   })
 }
 
+// Sends spans to a server that may have to drop their traces.
+pub fn offer(spans: [Text]) {
+  with_connection(connection => {
+    connection.send(spans.map(span => "SPAN {span}\n").join(""))
+    for _ in spans {
+      reply = connection.read_line(1_024)
+      if reply != "OK" and reply != "ERR dropped" { panic("a span got {reply.utf8_lossy()}") }
+    }
+  })
+}
+
 // Reads the whole reply, and returns its first line.
 pub fn ask(request: Str) -> Text {
   with_connection(connection => {

@@ -23,16 +23,20 @@ fn Shape.trace_bytes(self) -> Size { 448 + 4 * @id_size + @trace_size * (256 + 2
 
 data Sent { id: Text, bytes: Size }
 
-pub type History { requests: List<Sent> = [], spans: Size = 0 }
+pub type History { gap: Size, requests: List<Sent> = [], spans: Size = 0 }
 
-// Starts some long traces, which keep getting spans, and so outlive many short requests.
-pub fn History.new() -> History {
+// Starts some long traces, which get one span in every `gap`, and so outlive the short requests.
+pub fn History.new(gap: Size = 100) -> History {
   report(List.filled_by(long_traces, long => "long{long} 1 - 0 10000000 batch run"))
-  History {}
+  History { gap }
 }
 
-// Sends enough requests to push out all the earlier ones.
 pub fn History.refill(edit self, shape: Shape) {
+  for batch in @next_spans(shape).chunks(10_000) { report(batch) }
+}
+
+// Returns the spans of enough requests to push out all the earlier ones.
+pub fn History.next_spans(edit self, shape: Shape) -> List<Text> {
   var lines = List<Text>()
   bytes = shape.trace_bytes()
   for _ in 0..(share + share / 8) / bytes {
@@ -42,8 +46,8 @@ pub fn History.refill(edit self, shape: Shape) {
       name = (if shape.has_own_names { @spans } else { 0 }).zero_pad(shape.name_size)
       place = if number == 1 { "- 0 100" } else { "1 {number} {number + 1}" }
       lines.push("{id} {number.to_radix(16)} {place} {name} {name}")
-      if @spans % 100 == 0 {
-        long = "long{@spans / 100 % long_traces}"
+      if @spans % @gap == 0 {
+        long = "long{@spans / @gap % long_traces}"
         lines.push("{long} {@spans.to_radix(16)} 1 {@spans} {@spans + 1} {name} {name}")
       }
     }
@@ -51,7 +55,7 @@ pub fn History.refill(edit self, shape: Shape) {
     @requests.push(Sent { id, bytes })
   }
 
-  for batch in lines.chunks(10_000) { report(batch) }
+  lines
 }
 
 // Each report covers exactly the traces that are kept, and drops none of them.
@@ -70,7 +74,7 @@ pub fn History.check_reports(self) {
   expect_summary("REQUESTS slowest=100 limit=1000", "OK 1000 {all}")
   expect_summary(
     "BLAMED batch run",
-    "OK {long_traces} requests={long_traces} skipped=0 total={long_time - @spans / 100}",
+    "OK {long_traces} requests={long_traces} skipped=0 total={long_time - @spans / @gap}",
   )
   if @kept_when_settled() != kept { panic("asking for a report dropped traces") }
 }

@@ -1,0 +1,76 @@
+// Keeps enough memory free for one reader, even when the store takes more than its estimate.
+//
+// That happens when the sizes of ids, names or traces change during a long run, and leave pages
+// partly used. So this goes by what the runtime measures, and keeps fewer spans while it has to.
+import runtime
+import shared_state
+import tasks
+import server/slots
+import ./memory
+import ./state { Quota, Shared }
+
+const check_interval = 50ms
+
+// The runtime's figures can be about 10 ms old.
+const sample_time = 20ms
+
+// It can take a second to notice that pages are free, so dropping faster would drop too much. At
+// this pace, ten seconds empty the store.
+const drop_interval = 100ms
+
+// Runs until it's canceled. `share` is the store's limit on bytes while there's room.
+pub fn keep_free(share: Quota) {
+  if runtime.read(:memory_limit) is some(limit) { watch(share, memory.slack(limit), measure_free) }
+}
+
+fn watch(share: Quota, slack: Int, free: fn() -> Int) {
+  var seen = 0
+  while tasks.sleep(check_interval) is :woke {
+    // New spans have to leave the slack, so that the little that a reader leaves behind fits in it.
+    added = shared_state.read(Shared, state => state.added)
+    spare = if added == seen { 0 } else { slack }
+    seen = added
+
+    if not is_enough(free() - spare) {
+      _ = exclusively(0s, () => {
+        // The first figure may have included a report that had just ended.
+        if tasks.sleep(sample_time) is :woke and not is_enough(free() - spare) {
+          make_room(share, () => free() - slack)
+        }
+      })
+    } else if is_enough(free() - 2 * slack) {
+      shared_state.change(Shared, (state, _) => state.raise_byte_limit(share))
+    }
+  }
+}
+
+fn make_room(share: Quota, free: fn() -> Int) {
+  while not is_enough(free()) {
+    shared_state.change(Shared, (state, _) => state.lower_byte_limit(share))
+    if tasks.sleep(drop_interval) is not :woke { return }
+  }
+}
+
+// Waits for `keep_free` to catch up. A report that reserved memory sooner could wait in vain for
+// more than it's going to need.
+pub fn wait_until_made() {
+  while not is_enough(measure_free()) and tasks.sleep(sample_time) is :woke {}
+  _ = exclusively(forever, () => {})  // It may still be making the slack.
+}
+
+// Part of a running report's memory is measured as the store's. So reports are built in here, and
+// room is made in here, or asking for one could drop traces. Returns none if the wait runs out.
+pub fn exclusively<R, E>(wait: Duration, work: fn() -> R fails E) -> R? {
+  slots.run_when_free("room", () => 1, wait, work)
+}
+
+fn is_enough(free: Int) -> Bool {
+  shared_state.read(Shared, state => state.can_be_read_in(free))
+}
+
+// A simulation has no memory limit.
+fn measure_free() -> Int {
+  limit = runtime.read(:memory_limit) else return Int.max_value()
+  long_lived = runtime.read(:memory_long_lived) else panic("memory that's limited is measured")
+  memory.free_for_readers(limit, long_lived)
+}
