@@ -663,6 +663,26 @@ test "a blank line closes the connection too" with scenarios {
   })
 }
 
+test "a line break in an operation doesn't lose the spans behind it" with scenarios {
+  with_server(() => {
+    spans = "SPAN q 1 - 0 100 web home\nSPAN q 2 1 0 10 db SELECT *\n FROM t\n"
+    expect send("a", "{spans}SPAN q 3 1 10 100 pay charge\n") == "OK\nOK\nERR unknown_command\nOK\n"
+    path = "OK 2 complete total=100\n0 10 10 2 db SELECT *\n10 100 90 3 pay charge\n"
+    expect send("a", "PATH q\n") == path
+
+    // A read's OK counts too.
+    expect send("b", "PATH q\n\n\nJOB q 4 1 5 500 audit write\n")
+      == "{path}ERR unknown_command\nERR unknown_command\nOK\n"
+    expect send("b", "TREE q\n").lines() == [
+      "OK 4 complete",
+      "0 1 - 0 100 web home",
+      "1 2 1 0 10 db SELECT *",
+      "1 4~ 1 5 500 audit write",
+      "1 3 1 10 100 pay charge",
+    ]
+  })
+}
+
 test "a line can have 1,024 bytes, and no more" with scenarios {
   with_server(() => {
     expect send("a", "{"SPAN t 1 - 0 9 web home".pad_end(1_024)}\n") == "OK\n"
