@@ -683,6 +683,53 @@ test "a line break in an operation doesn't lose the spans behind it" with scenar
   })
 }
 
+table Line | words: Str                  | reply: Str {
+  span     | "SPAN t 1 - 0 9 web home"   | "OK"
+  job      | "JOB t 2 1 0 9 audit write" | "OK"
+  tree     | "TREE known"                | "OK 1 complete\n0 1 - 0 9 web home"
+  path     | "PATH known"                | "OK 1 complete total=9\n0 9 9 1 web home"
+  report   | "SHARES min=10"             | "OK 0 requests=0 skipped=0 total=0"
+  bad_span | "SPAN t"                    | "ERR bad_arguments"
+  bad_read | "PATH unknown"              | "ERR unknown_trace"
+  too_long | "SPAN t 3 1 0 9 db query"   | "ERR line_too_long"
+  blank    | ""                          | "ERR unknown_command"
+  spaces   | " \t\r"                     | "ERR unknown_command"
+  sql      | " FROM t"                   | "ERR unknown_command"
+  header   | "Host: x"                   | "ERR unknown_command"
+}
+
+test "a connection is only closed for a stray line that comes before any OK" (lines: List<Line>)
+    with scenarios {
+  with_server(() => {
+    report("known", ["1 - 0 9 web home"])
+    text = lines.map(line => "{line.words.pad_end(if line is :too_long { 2_000 } else { 0 })}\n")
+    got = write_bytes("a", "{text.join("")}SPAN last 1 - 0 9 web home\n", 1s)
+
+    replies = lines.map(line => "{line.reply}\n") + ["OK\n"]
+    first_ok = replies.find_where(reply => reply.starts_with("OK")) else panic("the last one is")
+    stray = replies[..first_ok].find("ERR unknown_command\n")
+    answered = if stray is some(at) { at + 1 } else { replies.size }
+    expect got.bytes().utf8_lossy() == replies[..answered].join("")
+    expect got.is_closed() == (stray is not none)
+    expect ask("TREE last")[0] == if stray is none { "OK 1 complete" } else { "ERR unknown_trace" }
+  })
+}
+
+test "a web page can't send spans" with scenarios {
+  with_server(() => {
+    (opening, expected): (Text, Text) = each(
+      ("HELLO\n", "ERR unknown_command\n"),
+      ("SPAN w\n FROM t\n", "ERR bad_arguments\nERR unknown_command\n"),
+      ("POST / HTTP/1.1\nHost: x\n\n", ""),
+      ("SHARES /{"x".repeat(255)} HTTP/1.1\r\nHost: x\r\n\r\n", ""),
+    )
+
+    reply = write_bytes("a", "{opening}SPAN w 1 - 0 100 web home\n", 1s)
+    expect reply.bytes().utf8_lossy() == expected and reply.is_closed()
+    expect ask("TREE w") == ["ERR unknown_trace"]
+  })
+}
+
 test "a line can have 1,024 bytes, and no more" with scenarios {
   with_server(() => {
     expect send("a", "{"SPAN t 1 - 0 9 web home".pad_end(1_024)}\n") == "OK\n"
