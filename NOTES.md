@@ -17,6 +17,9 @@
 11. Even if traces change during a report, a request counts once at most, as it was at one moment when it was complete and passed the filters.
 12. A job is never blamed for its parent's time, and nor is anything that it calls.
 13. My other calls get just the time that they'd have had if the job had never run.
+14. When no other reader is at work, I get my report, however long the server has run. Asking for one drops no trace.
+15. Once my connection has had an `OK`, a bad line never costs me the spans behind it.
+16. A web page can't send spans.
 
 ## Other rules
 - Of different spans with one id, the one that ends last is used. A tie goes to the greater start, then parent, service and operation. Every version counts toward the limits.
@@ -40,5 +43,5 @@
 - A repeat doesn't put off its trace's turn to be dropped.
 - A connection whose first line looks like an HTTP request is closed with no reply, so that a web page can't send spans. That includes `SHARES web HTTP/2` and the same for the other reports, which work with an extra space.
 - A line may end in CR LF. One that's cut off by the end of its connection is ignored.
-- A connection that's silent for ten minutes is closed. So is one that sends a line that isn't a command, even a blank one, or that reads none of a blocked reply for 20 seconds.
+- A connection that's silent for ten minutes is closed. So is one that reads none of a blocked reply for 20 seconds.
 - A read waits up to 30 seconds for memory that other readers are holding. Then it gets `ERR busy`, and its connection is closed. A client that has closed its sending side doesn't get to wait.

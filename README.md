@@ -102,7 +102,10 @@ Each request is one line of words. You can send many without waiting, as long as
 - `trace` and `service` are words, and `operation` is the rest of the line. Each is up to 256 bytes of printable UTF-8.
 - `status` is `complete` if every span descends from one root, `conflicting` if different spans share an id, and otherwise `partial`. Sending the same span again is harmless.
 
-A refusal is `ERR` and a word. That's `line_too_long` for a line over 1,024 bytes, and src/refusal.stet explains the others.
+A refusal is `ERR` and a word. That's `line_too_long` for a line over 1,024 bytes, and src/refusal.stet explains the others. A line that isn't a command, even a blank one, gets `ERR unknown_command` and changes nothing. It closes the connection, unless an earlier line on that has had a reply that begins `OK`.
+
+### Sending spans
+**Replace the line breaks in a name** with spaces, as when it's SQL. Otherwise the name ends at the first one, and each line after it is read as a request.
 
 ### Reports
 With the same options, `SHARES`, `REQUESTS` and `BLAMED` choose the same complete requests. R is their number, and T is the sum of their durations. For the first two, an operation narrows them to that root.

@@ -647,7 +647,7 @@ test "a bad span doesn't lose the ones behind it" with scenarios {
   })
 }
 
-test "a line that isn't a command closes the connection" with scenarios {
+test "a first line that isn't a command closes the connection" with scenarios {
   with_server(() => {
     reply = write_bytes("a", "HELO there\nSPAN t 1 - 0 9 web home\n", 1s)
     expect reply.bytes() == "ERR unknown_command\n"
@@ -655,7 +655,7 @@ test "a line that isn't a command closes the connection" with scenarios {
   })
 }
 
-test "a blank line closes the connection too" with scenarios {
+test "a blank first line closes the connection too" with scenarios {
   with_server(() => {
     reply = write_bytes("a", "\nSPAN t 1 - 0 9 web home\n", 1s)
     expect reply.bytes() == "ERR unknown_command\n" and reply.is_closed()

@@ -1,6 +1,6 @@
 // Why a request wasn't carried out. The client is sent `ERR` and the case's name.
 pub type Refusal =
-  | unknown_command  // This also closes the connection.
+  | unknown_command  // This also closes a connection that hasn't had an `OK` yet.
   | bad_arguments    // There are too few words, or too many.
   | bad_option       // A report's option is unknown, repeated, malformed or out of range.
   | bad_name         // A name is too long, isn't UTF-8 or has a control character.

@@ -27,6 +27,7 @@ pub const options: listener.Options = listener.Options {
 }
 
 pub fn handle_connection(edit connection: listener.Connection) {
+  var has_had_ok = false
   loop {
     connection.mark_idle()  // A shutdown doesn't wait for a connection that is between requests.
     line = connection.read_line(max_line_size) catch :too_long {
@@ -39,12 +40,13 @@ pub fn handle_connection(edit connection: listener.Connection) {
     reply = respond(edit connection, protocol.parse(line)) catch Refusal(refusal) {
       connection.send("ERR {refusal.name}\n")
 
-      // The client may be speaking another protocol, so its later lines mustn't run as commands.
-      if refusal is :unknown_command { return }
+      // Until it has had an OK, the client may be a web page, whose later lines mustn't be run.
+      if refusal is :unknown_command and not has_had_ok { return }
       continue
     }
 
     connection.send(reply)
+    has_had_ok = true
   }
 }
 
