@@ -685,7 +685,7 @@ test "a line break in an operation doesn't lose the spans behind it" with scenar
 
 table Line | words: Str                  | reply: Str {
   span     | "SPAN t 1 - 0 9 web home"   | "OK"
-  job      | "JOB t 2 1 0 9 audit write" | "OK"
+  job      | "JOB u 1 - 0 9 audit write" | "OK"
   tree     | "TREE known"                | "OK 1 complete\n0 1 - 0 9 web home"
   path     | "PATH known"                | "OK 1 complete total=9\n0 9 9 1 web home"
   report   | "SHARES min=10"             | "OK 0 requests=0 skipped=0 total=0"
