@@ -29,12 +29,14 @@ pub fn with_server(memory: Setting, flags: [Text], run_checks: fn()) {
   }
 }
 
-fn connect() -> net.Conn {
+pub fn connect() -> net.Conn {
   net.connect("127.0.0.1", port()) catch _ { panic("can't connect") }
 }
 
-fn with_connection<R: Owned>(talk: fn(edit Connection) -> R fails listener.EndReason) -> R {
-  socket = connect()
+fn talk_on<R: Owned>(
+  socket: net.Conn,
+  talk: fn(edit Connection) -> R fails listener.EndReason,
+) -> R {
   var connection = listener.wrap_outgoing(socket.id(), 60s)
   talk(edit connection) catch _ { panic("the server ended a connection") }
 }
@@ -67,7 +69,7 @@ pub fn ask_and_hang_up(request: Str) -> Text {
 }
 
 pub fn report(spans: [Text], command: Str = "SPAN") {
-  with_connection(connection => {
+  talk_on(connect(), connection => {
     connection.send(spans.map(span => "{command} {span}\n").join(""))
     for _ in spans {
       if connection.read_line(1_024) != "OK" { panic("a span was refused") }
@@ -75,9 +77,27 @@ pub fn report(spans: [Text], command: Str = "SPAN") {
   })
 }
 
+// Sends spans and then `unfinished`, and reads their replies. Returns the open connection, or none
+// if the server had no room for it.
+pub fn report_and_stay(spans: [Text], unfinished: Str = "") -> net.Conn? {
+  socket = connect()
+  is_admitted = talk_on(socket, connection => {
+    connection.send(spans.map(span => "SPAN {span}\n").join("") + unfinished)
+    for at, _ in spans {
+      reply = connection.read_line(1_024)
+      if at == 0 and reply == "ERR busy" { return false }
+      if reply != "OK" { panic("a span got {reply.utf8_lossy()}") }
+    }
+
+    true
+  })
+
+  if is_admitted { socket } else { none }
+}
+
 // Sends spans to a server that may have to drop their traces.
 pub fn offer(spans: [Text]) {
-  with_connection(connection => {
+  talk_on(connect(), connection => {
     connection.send(spans.map(span => "SPAN {span}\n").join(""))
     for _ in spans {
       reply = connection.read_line(1_024)
@@ -87,8 +107,10 @@ pub fn offer(spans: [Text]) {
 }
 
 // Reads the whole reply, and returns its first line.
-pub fn ask(request: Str) -> Text {
-  with_connection(connection => {
+pub fn ask(request: Str) -> Text { ask_on(connect(), request) }
+
+pub fn ask_on(socket: net.Conn, request: Str) -> Text {
+  talk_on(socket, connection => {
     connection.send("{request}\n")
     summary = connection.read_line(1_024).utf8_lossy()
     if summary.words().list() is ["OK", word, ..] {

@@ -1,0 +1,53 @@
+// Checks that idle senders don't shut out the reports of a full 256 MB server. It needs a limit of
+// at least 8,192 open files.
+import net
+import tasks
+import ./client { ask, ask_on, connect, overfill, report_and_stay, with_server }
+
+const min_senders = 4_200
+
+fn main() {
+  with_server("256M", [], check_ordinary_senders)
+  with_server("256M", [], check_senders_that_stop_mid_line)
+}
+
+fn check_ordinary_senders() {
+  reader = connect()
+  expect_shares(reader, "OK 0 requests=0 skipped=0 total=0")
+
+  var senders = List<net.Conn>()
+  for sender in 0..5_250 {
+    spans = List.filled_by(500, i => {
+      id = i % 10 + 1
+      rest = if id == 1 { "- 0 100 web home" } else { "1 {id} {id + 1} db query" }
+      "{sender}-{i / 10} {id.to_radix(16)} {rest}"
+    })
+
+    if report_and_stay(spans) is some(socket) { senders.push(socket) }
+  }
+
+  expect_shares(reader, "OK 2 requests=19750 skipped=0 total=1975000")
+  if senders.size < min_senders { panic("only {senders.size} senders fit") }
+}
+
+// A sender that writes through a buffer usually stops in the middle of a line. This reader says
+// nothing until they've all come.
+fn check_senders_that_stop_mid_line() {
+  newest = overfill(64, 128, 10)
+  before = ask("SHARES")
+  reader = connect()
+  _ = tasks.sleep(5s)
+
+  root = ((newest.to_int() else panic("an id is a number")) * 10).zero_pad(128)
+  repeats = List.filled(30, "{newest} 1 - 0 100000 {root} {root}")
+  var senders = List<net.Conn>()
+  while report_and_stay(repeats, "SPAN a 1") is some(socket) { senders.push(socket) }
+
+  expect_shares(reader, before)
+  if senders.size < min_senders { panic("only {senders.size} senders fit") }
+}
+
+fn expect_shares(reader: net.Conn, expected: Str) {
+  summary = ask_on(reader, "SHARES")
+  if summary != expected { panic("SHARES gave {summary}, and not {expected}") }
+}
