@@ -22,13 +22,17 @@ data Options is cli.Cli {
 fn main() {
   Options { listen: address, max_spans, max_traces } = cli.read<Options>("critical-path")
   var limits = Limits { spans: max_spans, traces: max_traces }
-  if runtime.read(:memory_limit) is some(bytes) { limits = memory.fit(limits, bytes) }
+  var options = talk.options
+  if runtime.read(:memory_limit) is some(bytes) {
+    limits = memory.fit(limits, bytes)
+    options.max_connections = memory.max_connections(limits, bytes)
+  }
 
   with Shared = state.new(limits) {
     has_listened = listener.serve(
       address.host,
       address.port,
-      talk.options,
+      options,
       port => Console.line("listening on {address.line_with_port(port)}"),
       connection => talk.handle_connection(edit connection),
       talk.send_goodbye,

@@ -738,6 +738,21 @@ test "a line can have 1,024 bytes, and no more" with scenarios {
   })
 }
 
+test "a line that comes in two parts has the same limit" with scenarios {
+  with_server(() => {
+    size = each(1_023, 1_024, 1_025)
+    line = "{"SPAN t 2 1 0 9 db query".pad_start(size)}{each("\n", "\r\n")}"
+    cut = each(1, size - 3, size, line.size - 1)
+    got = send("a", "SPAN t 1 - 0 9 web home\n{line[..cut]}") + send("a", "{line[cut..]}PATH t\n")
+    expect got
+      == if size <= 1_024 {
+        "OK\nOK\nOK 1 complete total=9\n0 9 9 2 db query\n"
+      } else {
+        "OK\nERR line_too_long\nOK 1 complete total=9\n0 9 9 1 web home\n"
+      }
+  })
+}
+
 test "a span counts only once its whole line has come" with scenarios {
   with_server(() => {
     expect send("slow", "SPAN t 1 - 0 9 web ho") == ""

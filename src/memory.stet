@@ -1,13 +1,17 @@
-// Divides the process's memory between the spans that are kept and the work of reading them.
+// Divides the process's memory between the kept spans, the work of reading them and connections.
 //
-// The sizes are estimates, which were measured on the built program. test/full.stet checks that
-// they leave enough room.
+// The sizes are estimates, which were measured on the built program. The scripts in test/ check
+// that they leave enough room.
 import ./span { max_name_size, Name, Span }
 import ./state { Limits }
 
 const span_overhead = 256
 const max_span_bytes = span_overhead + 2 * max_name_size
 const max_dropped_id_bytes = 1_000
+
+// What an idle connection takes, and the part of that which isn't measured as long-lived.
+const connection_bytes = 16 << 10
+const unmeasured_connection_bytes = 7_000
 
 // Assembling a trace can take this many times its size.
 pub const assembly_factor = 2
@@ -49,8 +53,17 @@ pub fn fit(limits: Limits, memory: Int) -> Limits {
 
 // What a reader can reserve while no other is at work. The listener holds back a 64th of the
 // memory, and up to a 32nd may be in the store's pages without being measured as long-lived.
-pub fn free_for_readers(memory: Int, long_lived: Int) -> Int {
-  memory / 4 * 3 - memory / 64 - memory / 32 - long_lived
+pub fn free_for_readers(memory: Int, long_lived: Int, connections: Int) -> Int {
+  memory / 4 * 3
+    - memory / 64
+    - memory / 32
+    - long_lived
+    - connections * unmeasured_connection_bytes
+}
+
+// Connections get what's left by a full store and its report, which take almost twice its share.
+pub fn max_connections(limits: Limits, memory: Int) -> Int {
+  (free_for_readers(memory, limits.bytes / 8 * 15, 0) - slack(memory)) / connection_bytes
 }
 
 // How much is kept free beyond what a reader needs.

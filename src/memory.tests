@@ -8,3 +8,12 @@ fn room_in(megabytes: Int) -> (Int, Int) {
 expect room_in(64) == (5, 6_710)
 expect room_in(256) == (58, 26_843)
 expect room_in(1_024) == (288, 100_000)
+
+fn connections_in(megabytes: Int) -> Int {
+  memory = megabytes << 20
+  max_connections(fit(Limits { spans: 1_000_000, traces: 100_000 }, memory), memory)
+}
+
+expect connections_in(256) == 4_245
+expect connections_in(1_024) == 10_389
+expect connections_in(each(256..5_000)) > 4_200

@@ -72,5 +72,6 @@ fn is_enough(free: Int) -> Bool {
 fn measure_free() -> Int {
   limit = runtime.read(:memory_limit) else return Int.max_value()
   long_lived = runtime.read(:memory_long_lived) else panic("memory that's limited is measured")
-  memory.free_for_readers(limit, long_lived)
+  sockets = runtime.read(:handles_open) else panic("a native program can count its files")
+  memory.free_for_readers(limit, long_lived, sockets)
 }

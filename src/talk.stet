@@ -24,13 +24,14 @@ pub const options: listener.Options = listener.Options {
   idle_timeout: 10m,
   write_timeout: 20s,
   shutdown_timeout: 4s,
+  files_per_connection: 0,
+  evict_when_full: :never,  // A reader keeps its place, even if it hasn't asked anything yet.
 }
 
 pub fn handle_connection(edit connection: listener.Connection) {
   var has_had_ok = false
   loop {
-    connection.mark_idle()  // A shutdown doesn't wait for a connection that is between requests.
-    line = connection.read_line(max_line_size) catch :too_long {
+    line = read_request(edit connection) catch :too_long {
       // One oversized span mustn't cost a service the spans that it has sent behind it.
       connection.skip_line()
       connection.send("ERR line_too_long\n")
@@ -48,6 +49,17 @@ pub fn handle_connection(edit connection: listener.Connection) {
     connection.send(reply)
     has_had_ok = true
   }
+}
+
+fn read_request(edit connection: listener.Connection) -> List<u8> {
+  // The listener only frees a buffer that's empty, and a sender may go idle halfway through a line.
+  waiting = connection.buffered()
+  is_unfinished = 0 < waiting.size <= max_line_size and not waiting.has('\n')
+  start: List<u8> = if is_unfinished { connection.read_some(max_line_size) } else { [] }
+
+  connection.mark_idle()  // A shutdown doesn't wait for a connection that is between requests.
+  rest = connection.read_line(max_line_size - start.size)
+  if is_unfinished { start + rest } else { rest }
 }
 
 fn respond(edit connection: listener.Connection, request: Request) -> Text {
