@@ -1,7 +1,8 @@
 # Notes
 
 ## Open questions
-- Should a root that's sent by `JOB` count as a request? The ticket leaves a job off the critical path, but a root's path has to add up to its duration (rules 1 and 6), and it has no parent whose time it could take. So for now it has a path and counts in the reports as any root does, and only its `~` in `TREE` differs.
+- Should some connections be held back for readers? The server can't tell a reader from a sender until it speaks, so at the limit on connections a new reader gets `ERR busy` too. Rule 14 covers a reader that's connected.
+- When a long run has wasted so much memory that a report wouldn't fit, should the long traces go first? They're what holds that memory, but for now the quietest go first, as they always do, so nearly every short trace can go before them.
 
 ## Rules that must always hold
 1. The pieces of my request's critical path add up to exactly the root span's duration, with no gap and no overlap, whatever order the spans came in.
@@ -10,14 +11,14 @@
 4. A span is blamed only for time when it was running, and never for time in which a call of its own finished. Here and in rule 7, a job isn't one of its parent's calls.
 5. A span that arrives before its parent is kept, and takes its place when the parent comes.
 6. The operations' shares add up to exactly the chosen requests' total time.
-7. A call isn't lost from my path just because the next one overlaps it slightly: by at most 2,000 microseconds, and at most a quarter of its length once it's trimmed to fit its parent.
+7. A call isn't lost from my path just because the next one overlaps it slightly: by at most 2,000 microseconds, and at most a quarter of its length once it's trimmed to fit its parent. The exception is a tie: even a long call can lose to a sibling that overran less, or that really ended then.
 8. A read that can't get memory tells me `ERR busy`, and never that my trace is unknown.
 9. No request is left out of my slowest ones for a faster one, whatever order the spans came in.
 10. While nothing changes, the reports agree. With the same options, `SHARES`, `REQUESTS` and `BLAMED` choose the same requests, `BLAMED`'s count and total are that operation's in `SHARES`, and each time that it lists is what `PATH` gives that operation.
 11. Even if traces change during a report, a request counts once at most, as it was at one moment when it was complete and passed the filters.
 12. A job is never blamed for its parent's time, and nor is anything that it calls.
 13. My other calls get just the time that they'd have had if the job had never run.
-14. When no other reader is at work, I get my report, however long the server has run. Asking for one drops no trace.
+14. When no other reader is at work, I get my report once I'm connected, however long the server has run and however many senders sit idle. Asking for one drops no trace.
 15. Once my connection has had an `OK`, a bad line never costs me the spans behind it.
 16. A web page can't send spans.
 
@@ -38,7 +39,8 @@
 - Each percentage is rounded to a tenth, so they may not add up to 100. The times are exact, and equal ones are listed by service and then operation.
 - The last 100,000 dropped ids are remembered, or about 100 for each MB of a memory limit under 1 GB. No span is refused for its age, so one for a forgotten id starts a new trace, and a late root then counts as a `complete` request.
 - Spans get at most 30% of the memory, so that `SHARES` has room even if every span has its own operation.
-- Clients are trusted, and there are no quotas. One sender can push out everyone's traces, and one reader can fill the queue for reports, which may run after it has left.
+- While a report or a read of the largest trace wouldn't fit, that share falls by a tenth of its full size each second, and a report waits for that. It's back within about five seconds of there being room. So traces can be dropped for a few seconds after the last span or connection has come.
+- Clients are trusted, and there are no quotas. One sender can push out everyone's traces or take every connection, even without speaking, and one reader can fill the queue for reports, which may run after it has left.
 - If memory runs short before any limit is reached, each new span gets `ERR busy` and pushes out one trace, and as few as a hundredth of the dropped ids are remembered. A repeat or a late span never pushes out anything.
 - A repeat doesn't put off its trace's turn to be dropped.
 - A connection whose first line looks like an HTTP request is closed with no reply, so that a web page can't send spans. That includes `SHARES web HTTP/2` and the same for the other reports, which work with an extra space.

@@ -107,6 +107,15 @@ A refusal is `ERR` and a word. That's `line_too_long` for a line over 1,024 byte
 ### Sending spans
 **Replace the line breaks in a name** with spaces, as when it's SQL. Otherwise the name ends at the first one, and each line after it is read as a request.
 
+**A span has surely arrived only once you've read its `OK`.** A sender that closes without reading its replies can lose spans, with no sign of it, as `cat spans > /dev/tcp/127.0.0.1/9411` does. One that sends a large file before it reads any will stall and be cut off. So read while you send:
+
+    exec 3<>/dev/tcp/127.0.0.1/9411
+    grep -a . spans >&3 &
+    head -n "$(grep -ac . spans)" <&3 | sort | uniq -c
+    exec 3>&-
+
+`grep` leaves out empty lines, and ends the last one. That prints a count of each reply, as in `1000000 OK`, and none was lost if that's the number of spans.
+
 ### Reports
 With the same options, `SHARES`, `REQUESTS` and `BLAMED` choose the same complete requests. R is their number, and T is the sum of their durations. For the first two, an operation narrows them to that root.
 
@@ -136,9 +145,13 @@ The server keeps 1,000,000 spans (`--max-spans`) in 100,000 traces (`--max-trace
 
 The memory limit is `STET_MEMORY`, as in `STET_MEMORY=2G`, or else the container's or the machine's. Reading spans takes memory too, so they get 5 MB of 64 MB, 58 MB of 256 MB, and 288 MB of 1 GB. A span counts as 256 bytes plus its names, so with ordinary names the default limits need about 1.2 GB.
 
+The server keeps less than that share for as long as a report, or a read of its largest trace, wouldn't otherwise fit. That can happen after a long run of ids, or of names that never repeat, whose lengths keep changing, since that leaves memory partly used. At worst, nearly every trace goes before the memory comes back. It can also happen near the limit on connections, as with very long ids, a different name for every span, or a very large trace on a small server. Asking for a report drops no trace.
+
+It takes 4,245 connections at 256 MB and 10,389 at 1 GB, counting senders and readers, and about 1,600 at 64 MB. One more gets `ERR busy` and is closed, so a reader that has to get in should stay connected. They're also limited to three quarters of `ulimit -n`, and one public address can have only three quarters of them.
+
 ## What's proved
 **Keeping spans**
-- Adding a span changes no kept trace, except that its own gains that span. Only a span that matches in every field, and in whether it's a job, is taken for a repeat. Making room removes whole traces or nothing.
+- Adding a span changes no kept trace, except that its own gains that span. Only a span that matches in every field, and in whether it's a job, is taken for a repeat. Making room, for a span or for a reader, removes whole traces or nothing.
 - A span is refused if its trace is remembered as dropped. Otherwise, if it fits within every limit, including the 10,000 spans for one trace, the store accepts it and drops nothing.
 - Reading a trace gives exactly the spans that are kept for it.
 
@@ -176,7 +189,7 @@ Each proof is about what one function does when it returns, so none rules out a 
 These are only tested:
 - **The whole server.** Generated spans go in through a simulated connection, and the tests check that order and repeats don't change the replies, that a `PATH` covers its root, and that the paths add up to `SHARES`. All three reports, with generated options, are compared with a slow model that works from the replies to `TREE` and `PATH`, so their agreement with each other is tested, and not proved. Other tests have senders and reports at work together, and change or drop a slow request between its ranking and its counting.
 - **Limits.** The store's counts of spans and bytes, which traces are dropped, that their ids are remembered and for how long, and that a span is kept when others make room for it are compared with a slow model. The flags are tested through `main`, and the default limits on the built program.
-- **Memory.** The sizes in src/memory.stet, and so the amounts that are reserved, are estimates. The built program is tested full, and beside stalled readers and idle connections. That includes the `ERR busy` for a read that gives up waiting because its client has closed its sending side. If memory runs short anyway, a span is refused and a trace is dropped even below the limits, which is tested with a simulated shortage.
-- **Requests and replies.** That's parsing, including options and that `JOB` makes a job, the columns of each line, that a `TREE` lists every span and missing parent once, its order, depths and `~` marks, percentages, the `others` line, the order of equal shares, where one piece of a span's time ends and its next begins, and the timeouts.
+- **Memory.** The sizes in src/memory.stet, and so the amounts that are reserved, are estimates. So it's only tested that a report always has room, and that asking for one drops nothing. The built program is tested full, after long runs of changing shapes, and beside stalled readers and as many idle connections as it takes. That includes the `ERR busy` for a read that gives up waiting because its client has closed its sending side. The longest runs are in slow/, and are run by hand. If memory runs short anyway, a span is refused and a trace is dropped even below the limits, which is tested with a simulated shortage.
+- **Requests and replies.** That's when a stray line closes a connection, that a web page can't send spans, parsing, including options and that `JOB` makes a job, the columns of each line, that a `TREE` lists every span and missing parent once, its order, depths and `~` marks, percentages, the `others` line, the order of equal shares, where one piece of a span's time ends and its next begins, and the timeouts.
 
 The ranges of ids, times and names are checked at run time, as each line is read. That senders aren't held up by a report was measured by hand: with 100,000 traces, the longest wait was 35 ms. No test has a read wait the whole 30 seconds for memory.
