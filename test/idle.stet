@@ -41,7 +41,13 @@ fn check_senders_that_stop_mid_line() {
   root = ((newest.to_int() else panic("an id is a number")) * 10).zero_pad(128)
   repeats = List.filled(30, "{newest} 1 - 0 100000 {root} {root}")
   var senders = List<net.Conn>()
-  while report_and_stay(repeats, "SPAN a 1") is some(socket) { senders.push(socket) }
+  var is_full = false
+  while not is_full {
+    // One at a time, they'd take 20 ms each to be accepted.
+    for sender in take tasks.map_index(100, _ => report_and_stay(repeats, "SPAN a 1")) {
+      if take sender is some(socket) { senders.push(socket) } else { is_full = true }
+    }
+  }
 
   expect_shares(reader, before)
   if senders.size < min_senders { panic("only {senders.size} senders fit") }
