@@ -1,0 +1,72 @@
+// Checks that a worn server reports with any number of idle senders, up to as many as it takes.
+//
+// They come a few at a time, so some report is asked for just as the memory is about to run out.
+import net
+import tasks
+import ./client { ask_and_stall, ask_on, connect, first_line, offer, with_server }
+
+fn main() {
+  check_worn_server("16M")
+  check_worn_server("24M")
+  check_worn_server("32M")
+}
+
+fn check_worn_server(memory: Setting) {
+  megabytes = memory.trim_suffix("M").to_int() else panic("{memory} isn't in megabytes")
+  with_server(memory, [], () => {
+    wear(megabytes)
+    check_reports_as_senders_come()
+  })
+}
+
+// Fills the server with each size of id and name in turn. Some traces that have no root keep
+// getting spans, and so hold on to the pages of each size.
+fn wear(megabytes: Int) {
+  var trace = 0
+  for size in 16..=144 by 32 {
+    var spans = List<Text>()
+    for _ in 0..(megabytes << 18) / (1_500 + 12 * size) {
+      trace += 1
+      for id in 1..=4 {
+        name = (4 * trace + id).zero_pad(size)
+        spans.push(
+          "{trace.zero_pad(size)} {id} {if id == 1 { "-" } else { "1" }} 0 100 {name} {name}"
+        )
+        if id == 1 and trace % 8 == 0 {
+          spans.push("long{trace / 8 % 40} {trace.to_radix(16)} 1 0 1 {name} {name}")
+        }
+      }
+    }
+
+    for batch in spans.chunks(1_000) { offer(batch) }
+  }
+}
+
+fn check_reports_as_senders_come() {
+  reader = connect()
+  var senders = List<net.Conn>()
+  loop {
+    count = senders.size
+    for sender in take tasks.map_index(10, _ => join_as_sender()) {
+      if take sender is some(socket) { senders.push(socket) }
+    }
+
+    summary = ask_on(reader, "SHARES")
+    requests = summary.cut('=').1?.cut(' ').0.to_int()
+    if not (requests is some(n) and summary.ends_with(" total={n * 100}")) {
+      panic("with {senders.size} senders, SHARES gave {summary}")
+    }
+
+    if senders.size == count { return }
+  }
+}
+
+// Returns none if the server had no room for the connection.
+fn join_as_sender() -> net.Conn? {
+  socket = ask_and_stall("SPAN idle 1 - 0 100 web home")
+  match first_line(socket) {
+    "OK" | "ERR dropped" => socket
+    "ERR busy" => none
+    else => panic("a span got an unexpected reply")
+  }
+}
