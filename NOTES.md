@@ -3,6 +3,7 @@
 ## Open questions
 - Should some connections be held back for readers? The server can't tell a reader from a sender until it speaks, so at the limit on connections a new reader gets `ERR busy` too. Rule 14 covers a reader that's connected.
 - When a long run has wasted so much memory that a report wouldn't fit, should the long traces go first? They're what holds that memory, but for now the quietest go first, as they always do, so nearly every short trace can go before them.
+- Should such a server refuse connections below its limit? For now the limit is fixed, so that 4,200 senders always fit at 256 MB, and it's traces that make way for them.
 
 ## Rules that must always hold
 1. The pieces of my request's critical path add up to exactly the root span's duration, with no gap and no overlap, whatever order the spans came in.

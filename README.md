@@ -147,7 +147,7 @@ The memory limit is `STET_MEMORY`, as in `STET_MEMORY=2G`, or else the container
 
 The server keeps less than that share for as long as a report, or a read of its largest trace, wouldn't otherwise fit. That can happen after a long run of ids, or of names that never repeat, whose lengths keep changing, since that leaves memory partly used. At worst, nearly every trace goes before the memory comes back. It can also happen near the limit on connections, as with very long ids, a different name for every span, or a very large trace on a small server. Asking for a report drops no trace.
 
-It takes 4,245 connections at 256 MB and 10,389 at 1 GB, counting senders and readers, and about 1,600 at 64 MB. One more gets `ERR busy` and is closed, so a reader that has to get in should stay connected. They're also limited to three quarters of `ulimit -n`, and one public address can have only three quarters of them.
+It takes 343 connections at 16 MB, about 1,600 at 64 MB, 4,325 at 256 MB and 14,008 at 1 GB, counting senders and readers. One more gets `ERR busy` and is closed, so a reader that has to get in should stay connected. They're also limited to three quarters of `ulimit -n`, and one public address can have only three quarters of them.
 
 ## What's proved
 **Keeping spans**
@@ -189,7 +189,7 @@ Each proof is about what one function does when it returns, so none rules out a 
 These are only tested:
 - **The whole server.** Generated spans go in through a simulated connection, and the tests check that order and repeats don't change the replies, that a `PATH` covers its root, and that the paths add up to `SHARES`. All three reports, with generated options, are compared with a slow model that works from the replies to `TREE` and `PATH`, so their agreement with each other is tested, and not proved. Other tests have senders and reports at work together, and change or drop a slow request between its ranking and its counting.
 - **Limits.** The store's counts of spans and bytes, which traces are dropped, that their ids are remembered and for how long, and that a span is kept when others make room for it are compared with a slow model. The flags are tested through `main`, and the default limits on the built program.
-- **Memory.** The sizes in src/memory.stet, and so the amounts that are reserved, are estimates. So it's only tested that a report always has room, and that asking for one drops nothing. The built program is tested full, after long runs of changing shapes, and beside stalled readers and as many idle connections as it takes. That includes the `ERR busy` for a read that gives up waiting because its client has closed its sending side. The longest runs are in slow/, and are run by hand. If memory runs short anyway, a span is refused and a trace is dropped even below the limits, which is tested with a simulated shortage.
+- **Memory.** The sizes in src/memory.stet, and so the amounts that are reserved, are estimates. So it's only tested that a report always has room, and that asking for one drops nothing. The built program is tested full, after long runs of changing shapes, and beside stalled readers and as many idle connections as it takes, which small servers also get after such a run. That includes the `ERR busy` for a read that gives up waiting because its client has closed its sending side. The longest runs are in slow/, and are run by hand. If memory runs short anyway, a span is refused and a trace is dropped even below the limits, which is tested with a simulated shortage.
 - **Requests and replies.** That's when a stray line closes a connection, that a web page can't send spans, parsing, including options and that `JOB` makes a job, the columns of each line, that a `TREE` lists every span and missing parent once, its order, depths and `~` marks, percentages, the `others` line, the order of equal shares, where one piece of a span's time ends and its next begins, and the timeouts.
 
 The ranges of ids, times and names are checked at run time, as each line is read. That senders aren't held up by a report was measured by hand: with 100,000 traces, the longest wait was 35 ms. No test has a read wait the whole 30 seconds for memory.

@@ -10,8 +10,11 @@ const max_span_bytes = span_overhead + 2 * max_name_size
 const max_dropped_id_bytes = 1_000
 
 // What an idle connection takes, and the part of that which isn't measured as long-lived.
-const connection_bytes = 16 << 10
+const connection_bytes = 18_000
 const unmeasured_connection_bytes = 7_000
+
+// The most of the program's own code that counts against a memory limit.
+const code_bytes = 1_500 << 10
 
 // Assembling a trace can take this many times its size.
 pub const assembly_factor = 2
@@ -51,19 +54,20 @@ pub fn fit(limits: Limits, memory: Int) -> Limits {
   Limits { ..limits, bytes, dropped_ids }
 }
 
-// What a reader can reserve while no other is at work. The listener holds back a 64th of the
-// memory, and up to a 32nd may be in the store's pages without being measured as long-lived.
+// What a reader can reserve while no other is at work.
 pub fn free_for_readers(memory: Int, long_lived: Int, connections: Int) -> Int {
-  memory / 4 * 3
-    - memory / 64
-    - memory / 32
-    - long_lived
-    - connections * unmeasured_connection_bytes
+  // Up to a 32nd of the memory may be in the store's pages without being measured as long-lived.
+  unmeasured = memory / 32 + connections * unmeasured_connection_bytes + code_bytes
+
+  // The listener holds back a 64th of the memory, and a sixth as much again as isn't long-lived.
+  memory / 4 * 3 - memory / 64 - long_lived - unmeasured / 6 * 7
 }
 
-// Connections get what's left by a full store and its report, which take almost twice its share.
+// Connections get what's left by a full store and its report, which usually take a quarter more
+// than its share, and by the dropped ids.
 pub fn max_connections(limits: Limits, memory: Int) -> Int {
-  (free_for_readers(memory, limits.bytes / 8 * 15, 0) - slack(memory)) / connection_bytes
+  when_full = limits.bytes / 4 * 5 + limits.dropped_ids * max_dropped_id_bytes
+  (free_for_readers(memory, when_full, 0) - slack(memory)) / connection_bytes
 }
 
 // How much is kept free beyond what a reader needs.

@@ -14,6 +14,7 @@ fn connections_in(megabytes: Int) -> Int {
   max_connections(fit(Limits { spans: 1_000_000, traces: 100_000 }, memory), memory)
 }
 
-expect connections_in(256) == 4_245
-expect connections_in(1_024) == 10_389
+expect connections_in(16) == 343
+expect connections_in(256) == 4_325
+expect connections_in(1_024) == 14_008
 expect connections_in(each(256..5_000)) > 4_200

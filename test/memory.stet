@@ -98,7 +98,7 @@ fn check_idle_connections() {
     idle.push(socket)
   }
 
-  if idle.size < 400 { panic("only {idle.size} connections fit") }
+  if idle.size < 340 { panic("only {idle.size} connections fit") }
   idle.clear()
   _ = tasks.sleep(1s)
   expect_summary("SHARES", before)
