@@ -102,12 +102,7 @@ fn State.drop_excess(edit self) {
   claim only_drops(old self, self)
   claim identical(self, old self) or (old self).is_over_limits()
 
-  while @is_over_limits() {
-    invariant only_drops(old self, self)
-    invariant identical(self, old self) or (old self).is_over_limits()
-
-    @drop_quietest()
-  }
+  while @is_over_limits() { @drop_quietest() }
 }
 
 fn State.is_over_limits(self) -> Bool {
