@@ -7,25 +7,55 @@ import ./report_model { Query, read_trace }
 import ./samples { Few, rooted, sample, Sketch, tangled, with_jobs }
 import ./span { Span }
 
-fn with_server(scenario: fn()) {
-  scenarios.run(main, settings: ["--listen", "127.0.0.1:8090", "--max-traces", "3"], scenario)
+// Runs a server that has the default limits, unless `flags` set others.
+fn with_server(flags: [Text] = [], scene: fn()) {
+  scenarios.run(main, settings: ["--listen", "127.0.0.1:8090"] + flags, scene)
 }
 
-// Sends text on the named connection, which stays open, and returns what arrives within a second.
-fn send(connection: Str, text: Str) -> Text {
-  write_bytes(connection, text, 1s).bytes().utf8_lossy()
+// Sends one or more lines on the named connection, which stays open. Returns the lines that arrive
+// within a second, each of which has to end in a plain line feed.
+fn ask(lines: Str, connection: Str = "reader") -> List<Text> {
+  reply = write_bytes(connection, "{lines}\n", 1s).bytes().utf8_lossy()
+  expect reply.ends_with("\n") and not reply.has('\r')
+  reply.lines().map(line => copy line)
+}
+
+// Sends SPAN and JOB lines, and expects an OK for each.
+fn send_spans(lines: [Text]) {
+  if lines.is_empty() { return }
+  expect ask(lines.join("\n"), "service") == List<Text>.filled(lines.size, "OK")
+}
+
+fn span_lines(trace_id: Str, spans: [Span]) -> List<Text> {
+  spans.map(span => {
+    command = if span.is_job { "JOB" } else { "SPAN" }
+    parent = span.parent.map(id => id.to_radix(16)) else "-"
+    "{command} {trace_id} {span.id.to_radix(16)} {parent} {span.start} {span.end} {span.operation}"
+  })
+}
+
+// The lines of one request. Its root is the last.
+fn checkout(trace_id: Str) -> List<Text> {
+  [
+    "SPAN {trace_id} e d 50 80 bank authorize",
+    "SPAN {trace_id} f d 95 400 mail send receipt",
+    "SPAN {trace_id} b a 10 40 cart load",
+    "SPAN {trace_id} c a 10 25 users load",
+    "SPAN {trace_id} d a 45 90 pay charge",
+    "SPAN {trace_id} a - 0 100 web POST /checkout",
+  ]
 }
 
 test "a span that comes before its parent moves into place" with scenarios {
   with_server(() => {
-    expect send("reader", "TREE t\n") == "ERR unknown_trace\n"
-    expect send("db", "SPAN t c b 20 30 db query\n") == "OK\n"
-    expect send("web", "SPAN t a - 0 100 web GET /cart\n") == "OK\n"
-    expect send("reader", "TREE t\n").lines()
+    expect ask("TREE t") == ["ERR unknown_trace"]
+    expect ask("SPAN t c b 20 30 db query", "db") == ["OK"]
+    expect ask("SPAN t a - 0 100 web GET /cart", "web") == ["OK"]
+    expect ask("TREE t")
       == ["OK 3 partial", "0 a - 0 100 web GET /cart", "0 b missing", "1 c b 20 30 db query"]
 
-    expect send("cart", "SPAN t 0B a 10 40 cart load\n") == "OK\n"
-    expect send("reader", "TREE t\n").lines() == [
+    expect ask("SPAN t 0B a 10 40 cart load", "cart") == ["OK"]
+    expect ask("TREE t") == [
       "OK 3 complete",
       "0 a - 0 100 web GET /cart",
       "1 b a 10 40 cart load",
@@ -34,29 +64,14 @@ test "a span that comes before its parent moves into place" with scenarios {
   })
 }
 
-// The spans of one request, without their trace's id.
-const checkout: List<Text> = [
-  "e d 50 80 bank authorize",
-  "f d 95 400 mail send receipt",
-  "b a 10 40 cart load",
-  "c a 10 25 users load",
-  "d a 45 90 pay charge",
-  "a - 0 100 web POST /checkout",
-]
-
-fn report(trace_id: Str, spans: [Text]) {
-  lines = spans.map(span => "SPAN {trace_id} {span}\n")
-  expect send("service", lines.join("")) == "OK\n".repeat(spans.size)
-}
-
 test "a reader gets the chain that a request waited for" with scenarios {
   with_server(() => {
-    expect send("reader", "PATH t\n") == "ERR unknown_trace\n"
-    report("t", checkout[..5])
-    expect send("reader", "PATH t\n") == "ERR no_root\n"
+    expect ask("PATH t") == ["ERR unknown_trace"]
+    send_spans(checkout("t")[..5])
+    expect ask("PATH t") == ["ERR no_root"]
 
-    report("t", checkout[5..])
-    expect send("reader", "PATH t\n").lines() == [
+    send_spans(checkout("t")[5..])
+    expect ask("PATH t") == [
       "OK 7 complete total=100",
       "0 10 10 a web POST /checkout",
       "10 40 30 b cart load",
@@ -67,25 +82,29 @@ test "a reader gets the chain that a request waited for" with scenarios {
       "90 100 10 a web POST /checkout",
     ]
 
-    report("u", checkout.reversed())
-    expect send("reader", "PATH u\nTREE u\n") == send("reader", "PATH t\nTREE t\n")
+    send_spans(checkout("u").reversed())
+    expect ask("PATH u\nTREE u") == ask("PATH t\nTREE t")
   })
 }
 
-// Reports a new trace, and returns its path's pieces.
+// Sends these spans as a new trace, and returns its path's pieces.
 fn path_of(trace_id: Str, spans: [Text]) -> List<Text> {
-  report(trace_id, spans)
-  send("reader", "PATH {trace_id}\n").lines()[1..].map(line => copy line)
+  send_spans(spans.map(span => "SPAN {trace_id} {span}"))
+  copy ask("PATH {trace_id}")[1..]
 }
 
 test "a call stays on the path when the next one slightly overlaps it" with scenarios {
   with_server(() => {
-    report("t", ["1 - 0 100 web home", "2 1 0 51 cart load", "3 1 50 100 pay charge"])
-    expect send("reader", "PATH t\n").lines()
+    send_spans([
+      "SPAN t 1 - 0 100 web home",
+      "SPAN t 2 1 0 51 cart load",
+      "SPAN t 3 1 50 100 pay charge",
+    ])
+    expect ask("PATH t")
       == ["OK 2 complete total=100", "0 50 50 2 cart load", "50 100 50 3 pay charge"]
-    expect send("reader", "SHARES\n").lines()
+    expect ask("SHARES")
       == ["OK 2 requests=1 skipped=0 total=100", "50.0% 50 1 cart load", "50.0% 50 1 pay charge"]
-    expect send("reader", "TREE t\n").lines() == [
+    expect ask("TREE t") == [
       "OK 3 complete",
       "0 1 - 0 100 web home",
       "1 2 1 0 51 cart load",
@@ -139,30 +158,24 @@ test "an overlap is compared with the call's trimmed length" with scenarios {
   })
 }
 
-fn span_words(span: Span) -> Text {
-  parent = span.parent.map(id => id.to_radix(16)) else "-"
-  "{span.id.to_radix(16)} {parent} {span.start} {span.end} {span.operation}"
-}
-
-fn span_line(trace_id: Str, span: Span) -> Text {
-  "{if span.is_job { "JOB" } else { "SPAN" }} {trace_id} {span_words(span)}\n"
-}
-
 test "order and repeats don't change what a reader gets" (sketches: List<Sketch>, seed: u64)
     with scenarios {
   with_server(() => {
-    spans = tangled(sketches).map(span => span_words(span))
-    var shuffled = spans + spans[..spans.size / 2], rng = random.new(seed)
+    var rng = random.new(seed)
+    calls = if rng.below(2) == 0 { tangled(sketches) } else { rooted(sketches) }
+
+    // In the second choice, a span may come by SPAN, by JOB or by both.
+    spans = each(tangled(sketches), with_jobs(calls + calls, edit rng))
+    var shuffled = spans + spans[..spans.size / 2]
     rng.shuffle(edit shuffled)
-    report("t", spans)
-    report("u", shuffled)
-    expect send("reader", "TREE u\nPATH u\n") == send("reader", "TREE t\nPATH t\n")
+    send_spans(span_lines("t", spans) + span_lines("u", shuffled))
+    expect ask("TREE u\nPATH u") == ask("TREE t\nPATH t")
   })
 }
 
 // Returns the words of each line of a listing, apart from its first.
-fn columns(reply: Str) -> List<List<Text>> {
-  reply.lines()[1..].map(line => line.words().map(word => copy word))
+fn columns(reply: [Text]) -> List<List<Text>> {
+  reply[1..].map(line => line.words().map(word => copy word))
 }
 
 fn number(word: Str) -> Int { word.to_int() else panic("{word} isn't a number") }
@@ -172,9 +185,9 @@ test "the paths that a reader gets add up to the shares" (first: List<Sketch>, s
   with_server(() => {
     var times = Map<Text, Int>(), requests = Map<Text, Int>()
     for trace_id, spans in [rooted(first), rooted(second)] {
-      report("{trace_id}", spans.map(span => span_words(span)))
+      send_spans(span_lines("{trace_id}", spans))
       var now = spans[0].start, blamed = Set<Text>()
-      for words in columns(send("reader", "PATH {trace_id}\n")) {
+      for words in columns(ask("PATH {trace_id}")) {
         [start, end, length, id, _, name] = words else panic("a piece has six columns")
         expect number(start) == now and number(length) == number(end) - now
         expect spans.any(span => span.id.to_radix(16) == id and span.operation.name == name)
@@ -188,32 +201,31 @@ test "the paths that a reader gets add up to the shares" (first: List<Sketch>, s
 
     // The two roots last 20 microseconds in all, so each microsecond is 5%.
     lines = times.keys().sorted_by(name => (-times[name], name[..])).map(name => {
-      "{times[name] * 5}.0% {times[name]} {requests[name]} app {name}\n"
+      "{times[name] * 5}.0% {times[name]} {requests[name]} app {name}"
     })
 
-    expect send("reader", "SHARES\n")
-      == "OK {lines.size} requests=2 skipped=0 total=20\n{lines.join("")}"
+    expect ask("SHARES") == ["OK {lines.size} requests=2 skipped=0 total=20"] + lines
   })
 }
 
 test "a path says when it can't be trusted" with scenarios {
   with_server(() => {
-    report("t", ["1 - 0 9 web home", "3 2 1 8 db query"])
-    expect send("reader", "PATH t\n") == "OK 1 partial total=9\n0 9 9 1 web home\n"
-    report("t", ["1 - 0 5 web home"])
-    expect send("reader", "PATH t\n") == "OK 1 conflicting total=9\n0 9 9 1 web home\n"
-    report("t", ["2 - 0 9 web home"])
-    expect send("reader", "PATH t\n") == "ERR many_roots\n"
+    send_spans(["SPAN t 1 - 0 9 web home", "SPAN t 3 2 1 8 db query"])
+    expect ask("PATH t") == ["OK 1 partial total=9", "0 9 9 1 web home"]
+    send_spans(["SPAN t 1 - 0 5 web home"])
+    expect ask("PATH t") == ["OK 1 conflicting total=9", "0 9 9 1 web home"]
+    send_spans(["SPAN t 2 - 0 9 web home"])
+    expect ask("PATH t") == ["ERR many_roots"]
   })
 }
 
 test "a reader gets each operation's share of many requests" with scenarios {
   with_server(() => {
-    expect send("reader", "SHARES\n") == "OK 0 requests=0 skipped=0 total=0\n"
-    report("t", checkout)
-    report("u", ["1 - 0 50 web GET /cart", "2 1 5 45 cart load"])
-    report("v", checkout[..5])
-    expect send("reader", "SHARES\n").lines() == [
+    expect ask("SHARES") == ["OK 0 requests=0 skipped=0 total=0"]
+    send_spans(checkout("t"))
+    send_spans(["SPAN u 1 - 0 50 web GET /cart", "SPAN u 2 1 5 45 cart load"])
+    send_spans(checkout("v")[..5])
+    expect ask("SHARES") == [
       "OK 5 requests=2 skipped=1 total=150",
       "46.7% 70 2 cart load",
       "20.0% 30 1 bank authorize",
@@ -222,35 +234,33 @@ test "a reader gets each operation's share of many requests" with scenarios {
       "6.7% 10 1 web GET /cart",
     ]
 
-    report("v", checkout[5..])
-    expect send("reader", "SHARES web GET /cart\n").lines()
+    send_spans(checkout("v")[5..])
+    expect ask("SHARES web GET /cart")
       == ["OK 2 requests=1 skipped=0 total=50", "80.0% 40 1 cart load", "20.0% 10 1 web GET /cart"]
   })
 }
 
-fn with_default_limits(scenario: fn()) {
-  scenarios.run(main, settings: ["--listen", "127.0.0.1:8090"], scenario)
-}
-
 // Starts a server that has four complete requests. Trace e is partial, and f has no root.
 fn with_requests(scenario: fn()) {
-  with_default_limits(() => {
-    report("c", [
-      "1 - 2000 2100 web home",
-      "2 1 2000 2051 cart load",
-      "3 1 2050 2100 pay charge",
-      "4 1 2100 2900 db lock",
+  with_server(() => {
+    send_spans([
+      "SPAN c 1 - 2000 2100 web home",
+      "SPAN c 2 1 2000 2051 cart load",
+      "SPAN c 3 1 2050 2100 pay charge",
+      "SPAN c 4 1 2100 2900 db lock",
     ])
-    report("b", ["1 - 1000 1500 web home", "2 1 1000 1450 cart load", "3 2 1020 1420 db lock"])
-    report("a", ["1 - 0 100 web home", "2 1 0 60 cart load"])
-    report("d", ["1 - 3000 3300 api search", "2 1 3000 3060 cart load"])
-    report("e", ["1 - 4000 4900 web home", "3 2 4000 4800 db lock"])
-    report("f", ["2 1 0 9 cart load"])
+    send_spans([
+      "SPAN b 1 - 1000 1500 web home",
+      "SPAN b 2 1 1000 1450 cart load",
+      "SPAN b 3 2 1020 1420 db lock",
+    ])
+    send_spans(["SPAN a 1 - 0 100 web home", "SPAN a 2 1 0 60 cart load"])
+    send_spans(["SPAN d 1 - 3000 3300 api search", "SPAN d 2 1 3000 3060 cart load"])
+    send_spans(["SPAN e 1 - 4000 4900 web home", "SPAN e 3 2 4000 4800 db lock"])
+    send_spans(["SPAN f 2 1 0 9 cart load"])
     scenario()
   })
 }
-
-fn ask(request: Str) -> List<Text> { send("reader", "{request}\n").lines().map(line => copy line) }
 
 test "the shares can be of a window, or of some durations" with scenarios {
   with_requests(() => {
@@ -340,8 +350,8 @@ test "a reader gets the requests that waited for an operation" with scenarios {
 
 test "a report follows traces that become complete or conflicting" with scenarios {
   with_requests(() => {
-    report("e", ["2 1 4000 4850 cart load"])
-    report("b", ["3 2 1020 1421 db lock"])
+    send_spans(["SPAN e 2 1 4000 4850 cart load"])
+    send_spans(["SPAN b 3 2 1020 1421 db lock"])
     expect ask("BLAMED db lock")
       == ["OK 1 requests=1 skipped=2 total=800", "800 900 4000 e web home"]
   })
@@ -363,7 +373,7 @@ test "a report that's refused leaves the connection open" with scenarios {
 
 test "a name can have an =, and a request can take no time" with scenarios {
   with_requests(() => {
-    report("g", ["1 - 7 7 k=v GET /?min=1"])
+    send_spans(["SPAN g 1 - 7 7 k=v GET /?min=1"])
     expect ask("REQUESTS -- k=v GET /?min=1")
       == ["OK 1 requests=1 skipped=1 total=0", "0 7 g k=v GET /?min=1"]
     expect ask("SHARES k=v GET /?min=1") == ["ERR bad_option"]
@@ -383,13 +393,9 @@ const audited_early: List<Text> = [
   "JOB b 2 1 1005 1080 audit write",
 ]
 
-fn tell(lines: [Text]) {
-  for line in lines { expect ask(line) == ["OK"] }
-}
-
 test "a job that outlasts the other calls doesn't hide them" with scenarios {
   with_server(() => {
-    tell(audited)
+    send_spans(audited)
     expect ask("PATH a") == [
       "OK 3 complete total=100",
       "0 10 10 1 web checkout",
@@ -408,12 +414,17 @@ test "a job that outlasts the other calls doesn't hide them" with scenarios {
 
 test "a job fills the place that was held for it, and is marked on its own line" with scenarios {
   with_server(() => {
-    tell(audited_early[..3])
-    pieces = "1000 1010 10 1 web checkout\n1010 1060 50 3 pay charge\n1060 1100 40 1 web checkout\n"
-    expect send("reader", "PATH b\n") == "OK 3 partial total=100\n{pieces}"
+    send_spans(audited_early[..3])
+    pieces: List<Text> = [
+      "1000 1010 10 1 web checkout",
+      "1010 1060 50 3 pay charge",
+      "1060 1100 40 1 web checkout",
+    ]
 
-    tell(audited_early[3..])
-    expect send("reader", "PATH b\n") == "OK 3 complete total=100\n{pieces}"
+    expect ask("PATH b") == ["OK 3 partial total=100"] + pieces
+
+    send_spans(audited_early[3..])
+    expect ask("PATH b") == ["OK 3 complete total=100"] + pieces
     expect ask("TREE b") == [
       "OK 4 complete",
       "0 1 - 1000 1100 web checkout",
@@ -426,11 +437,11 @@ test "a job fills the place that was held for it, and is marked on its own line"
 
 test "a span is blamed until it's sent again by JOB" with scenarios {
   with_server(() => {
-    tell(audited + audited_early)
-    report("c", [
-      "1 - 2000 2200 web checkout",
-      "2 1 2010 2900 audit write",
-      "3 1 2020 2180 pay charge",
+    send_spans(audited + audited_early)
+    send_spans([
+      "SPAN c 1 - 2000 2200 web checkout",
+      "SPAN c 2 1 2010 2900 audit write",
+      "SPAN c 3 1 2020 2180 pay charge",
     ])
     expect ask("SHARES") == [
       "OK 4 requests=3 skipped=0 total=400",
@@ -443,7 +454,7 @@ test "a span is blamed until it's sent again by JOB" with scenarios {
     expect ask("BLAMED audit write")
       == ["OK 1 requests=1 skipped=0 total=190", "190 200 2000 c web checkout"]
 
-    tell(["JOB c 2 1 2010 2900 audit write"])
+    send_spans(["JOB c 2 1 2010 2900 audit write"])
     expect ask("TREE c") == [
       "OK 3 complete",
       "0 1 - 2000 2200 web checkout",
@@ -464,7 +475,7 @@ test "a span is blamed until it's sent again by JOB" with scenarios {
 
 test "a job that differs from a span conflicts with it, and can lose" with scenarios {
   with_server(() => {
-    tell([
+    send_spans([
       "SPAN e 1 - 0 50 api search",
       "SPAN e 2 1 10 90 cache fill",
       "JOB e 2 1 10 80 cache fill",
@@ -474,23 +485,13 @@ test "a job that differs from a span conflicts with it, and can lose" with scena
   })
 }
 
-test "order and repeats don't change which spans are jobs" (sketches: List<Sketch>, seed: u64)
-    with scenarios {
-  with_server(() => {
-    var rng = random.new(seed)
-    calls = if rng.below(2) == 0 { tangled(sketches) } else { rooted(sketches) }
-    spans = with_jobs(calls + calls, edit rng)
-    var shuffled = spans + spans[..spans.size / 2]
-    rng.shuffle(edit shuffled)
-    lines = spans.map(span => span_line("t", span)) + shuffled.map(span => span_line("u", span))
-    expect send("service", lines.join("")) == "OK\n".repeat(lines.size)
-    expect send("reader", "TREE u\nPATH u\n") == send("reader", "TREE t\nPATH t\n")
-  })
-}
-
 test "a job deeper down leaves its time to its parent" with scenarios {
   with_server(() => {
-    tell(["SPAN d 1 - 0 50 api search", "SPAN d 2 1 10 40 cart load", "JOB d 3 2 20 30 cache fill"])
+    send_spans([
+      "SPAN d 1 - 0 50 api search",
+      "SPAN d 2 1 10 40 cart load",
+      "JOB d 3 2 20 30 cache fill",
+    ])
     expect ask("PATH d") == [
       "OK 3 complete total=50",
       "0 10 10 1 api search",
@@ -502,7 +503,11 @@ test "a job deeper down leaves its time to its parent" with scenarios {
 
 test "a job that's a root is a request like any other" with scenarios {
   with_server(() => {
-    tell(["JOB t 1 - 0 50 cron sweep", "SPAN t 2 1 10 50 db query", "JOB t 3 1 0 9 audit write"])
+    send_spans([
+      "JOB t 1 - 0 50 cron sweep",
+      "SPAN t 2 1 10 50 db query",
+      "JOB t 3 1 0 9 audit write",
+    ])
     expect ask("TREE t")[1] == "0 1~ - 0 50 cron sweep"
     expect ask("PATH t")
       == ["OK 2 complete total=50", "0 10 10 1 cron sweep", "10 50 40 2 db query"]
@@ -551,16 +556,16 @@ fn draw_query(edit rng: random.Rng, slowest: Permille) -> Query {
 }
 
 test "the reports agree with a model, and with PATH" (seed: u64, slowest: Permille) with scenarios {
-  with_default_limits(() => {
+  with_server(() => {
     var rng = random.new(seed), lines = List<Text>()
     drawn = draw_traces(edit rng)
     for id, spans in drawn {
       sent = if id % 2 == 0 { spans } else { with_jobs(spans, edit rng) }
-      lines.append(sent.map(span => span_line("{id}", span)))
+      lines.append(span_lines("{id}", sent))
     }
 
     rng.shuffle(edit lines)
-    expect send("service", lines.join("")) == "OK\n".repeat(lines.size)
+    send_spans(lines)
 
     traces =
       List.filled_by(drawn.size, id => { read_trace("{id}", ask("TREE {id}"), ask("PATH {id}")) })
@@ -583,40 +588,41 @@ test "the reports agree with a model, and with PATH" (seed: u64, slowest: Permil
 
 test "the shortest and the longest requests can be added up" with scenarios {
   with_server(() => {
-    report("t", ["1 - 7 7 web home"])
-    expect send("reader", "SHARES\n") == "OK 0 requests=1 skipped=0 total=0\n"
+    send_spans(["SPAN t 1 - 7 7 web home"])
+    expect ask("SHARES") == ["OK 0 requests=1 skipped=0 total=0"]
 
-    for trace_id in ["u", "v"] { report(trace_id, ["1 - 0 {Int.max_value()} web home"]) }
+    for trace_id in ["u", "v"] {
+      send_spans(["SPAN {trace_id} 1 - 0 {Int.max_value()} web home"])
+    }
+
     total = "18446744073709551614"
-    expect send("reader", "SHARES\n")
-      == "OK 1 requests=3 skipped=0 total={total}\n100.0% {total} 2 web home\n"
+    expect ask("SHARES") == ["OK 1 requests=3 skipped=0 total={total}", "100.0% {total} 2 web home"]
   })
 }
 
 test "a dropped trace's late root isn't taken for a whole request" with scenarios {
-  with_server(() => {
-    report("t", checkout[..5])
-    for trace_id in ["u", "v", "w"] { report(trace_id, ["1 - 0 9 web home"]) }
-    expect send("web", "SPAN t {checkout[5]}\n") == "ERR dropped\n"
-    expect send("web", "JOB t {checkout[5]}\n") == "ERR dropped\n"
-    expect send("reader", "PATH t\n") == "ERR dropped\n"
-    expect send("reader", "SHARES\n")
-      == "OK 1 requests=3 skipped=0 total=27\n100.0% 27 3 web home\n"
+  with_server(["--max-traces", "3"], () => {
+    send_spans(checkout("t")[..5])
+    for trace_id in ["u", "v", "w"] { send_spans(["SPAN {trace_id} 1 - 0 9 web home"]) }
+    expect ask("SPAN t a - 0 100 web POST /checkout", "web") == ["ERR dropped"]
+    expect ask("JOB t a - 0 100 web POST /checkout", "web") == ["ERR dropped"]
+    expect ask("PATH t") == ["ERR dropped"]
+    expect ask("SHARES") == ["OK 1 requests=3 skipped=0 total=27", "100.0% 27 3 web home"]
   })
 }
 
 test "--max-spans limits all the traces, and each one" with scenarios {
-  scenarios.run(main, settings: ["--listen", "127.0.0.1:8090", "--max-spans", "7"], () => {
-    report("t", checkout)
-    report("u", checkout[..1])
-    expect send("reader", "TREE t\n").starts_with("OK 6 complete\n")
+  with_server(["--max-spans", "7"], () => {
+    send_spans(checkout("t"))
+    send_spans(checkout("u")[..1])
+    expect ask("TREE t")[0] == "OK 6 complete"
 
-    report("u", checkout[1..2])
-    expect send("reader", "TREE t\n") == "ERR dropped\n"
+    send_spans(checkout("u")[1..2])
+    expect ask("TREE t") == ["ERR dropped"]
 
-    report("u", checkout[2..] + ["1 a 0 1 db query"])
-    expect send("reader", "TREE u\n").starts_with("OK 7 complete\n")
-    expect send("db", "SPAN u 2 a 1 2 db query\n") == "ERR dropped\n"
+    send_spans(checkout("u")[2..] + ["SPAN u 1 a 0 1 db query"])
+    expect ask("TREE u")[0] == "OK 7 complete"
+    expect ask("SPAN u 2 a 1 2 db query", "db") == ["ERR dropped"]
   })
 }
 
@@ -631,19 +637,19 @@ test "services that send at once, and retry, build the same tree" with scenarios
   with_server(() => {
     spans = ["a - 0 9 web home", "b a 1 8 cart load", "c b 2 7 db query"]
     answers = simulate(only: [], () => {
-      tasks.map_index(5, i => send("service-{i}", "SPAN t {spans[i % 3]}\n"))
+      tasks.map_index(5, i => ask("SPAN t {spans[i % 3]}", "service-{i}"))
     })
 
-    expect answers.all(answer => answer == "OK\n")
-    expect send("reader", "TREE t\n") == "OK 3 complete\n0 {spans[0]}\n1 {spans[1]}\n2 {spans[2]}\n"
+    expect answers.all(answer => answer == ["OK"])
+    expect ask("TREE t") == ["OK 3 complete", "0 {spans[0]}", "1 {spans[1]}", "2 {spans[2]}"]
   })
 }
 
 test "a bad span doesn't lose the ones behind it" with scenarios {
   with_server(() => {
-    expect send("a", "SPAN t 1 - 9 0 web home\nSPAN t 1 - 0 9 web home\n") == "ERR bad_time\nOK\n"
-    expect send("a", "SPAN t 2 1 0 9 db {"x".repeat(5_000)}\nSPAN t 2 1 0 9 db query\n")
-      == "ERR line_too_long\nOK\n"
+    expect ask("SPAN t 1 - 9 0 web home\nSPAN t 1 - 0 9 web home", "a") == ["ERR bad_time", "OK"]
+    expect ask("SPAN t 2 1 0 9 db {"x".repeat(5_000)}\nSPAN t 2 1 0 9 db query", "a")
+      == ["ERR line_too_long", "OK"]
   })
 }
 
@@ -659,21 +665,26 @@ test "a blank first line closes the connection too" with scenarios {
   with_server(() => {
     reply = write_bytes("a", "\nSPAN t 1 - 0 9 web home\n", 1s)
     expect reply.bytes() == "ERR unknown_command\n" and reply.is_closed()
-    expect send("reader", "TREE t\n") == "ERR unknown_trace\n"
+    expect ask("TREE t") == ["ERR unknown_trace"]
   })
 }
 
 test "a line break in an operation doesn't lose the spans behind it" with scenarios {
   with_server(() => {
-    spans = "SPAN q 1 - 0 100 web home\nSPAN q 2 1 0 10 db SELECT *\n FROM t\n"
-    expect send("a", "{spans}SPAN q 3 1 10 100 pay charge\n") == "OK\nOK\nERR unknown_command\nOK\n"
-    path = "OK 2 complete total=100\n0 10 10 2 db SELECT *\n10 100 90 3 pay charge\n"
-    expect send("a", "PATH q\n") == path
+    spans = "SPAN q 1 - 0 100 web home\nSPAN q 2 1 0 10 db SELECT *\n FROM t"
+    expect ask("{spans}\nSPAN q 3 1 10 100 pay charge", "a")
+      == ["OK", "OK", "ERR unknown_command", "OK"]
+    path: List<Text> = [
+      "OK 2 complete total=100",
+      "0 10 10 2 db SELECT *",
+      "10 100 90 3 pay charge",
+    ]
+    expect ask("PATH q", "a") == path
 
     // A read's OK counts too.
-    expect send("b", "PATH q\n\n\nJOB q 4 1 5 500 audit write\n")
-      == "{path}ERR unknown_command\nERR unknown_command\nOK\n"
-    expect send("b", "TREE q\n").lines() == [
+    expect ask("PATH q\n\n\nJOB q 4 1 5 500 audit write", "b")
+      == path + ["ERR unknown_command", "ERR unknown_command", "OK"]
+    expect ask("TREE q", "b") == [
       "OK 4 complete",
       "0 1 - 0 100 web home",
       "1 2 1 0 10 db SELECT *",
@@ -701,7 +712,7 @@ table Line | words: Str                  | reply: Str {
 test "a connection is only closed for a stray line that comes before any OK" (lines: List<Line>)
     with scenarios {
   with_server(() => {
-    report("known", ["1 - 0 9 web home"])
+    send_spans(["SPAN known 1 - 0 9 web home"])
     text = lines.map(line => "{line.words.pad_end(if line is :too_long { 2_000 } else { 0 })}\n")
     got = write_bytes("a", "{text.join("")}SPAN last 1 - 0 9 web home\n", 1s)
 
@@ -732,9 +743,9 @@ test "a web page can't send spans" with scenarios {
 
 test "a line can have 1,024 bytes, and no more" with scenarios {
   with_server(() => {
-    expect send("a", "{"SPAN t 1 - 0 9 web home".pad_end(1_024)}\n") == "OK\n"
-    expect send("a", "{"SPAN t 2 1 0 9 db query".pad_end(1_025)}\n") == "ERR line_too_long\n"
-    expect send("reader", "TREE t\n") == "OK 1 complete\n0 1 - 0 9 web home\n"
+    expect ask("{"SPAN t 1 - 0 9 web home".pad_end(1_024)}", "a") == ["OK"]
+    expect ask("{"SPAN t 2 1 0 9 db query".pad_end(1_025)}", "a") == ["ERR line_too_long"]
+    expect ask("TREE t") == ["OK 1 complete", "0 1 - 0 9 web home"]
   })
 }
 
@@ -743,8 +754,9 @@ test "a line that comes in two parts has the same limit" with scenarios {
     size = each(1_023, 1_024, 1_025)
     line = "{"SPAN t 2 1 0 9 db query".pad_start(size)}{each("\n", "\r\n")}"
     cut = each(1, size - 3, size, line.size - 1)
-    got = send("a", "SPAN t 1 - 0 9 web home\n{line[..cut]}") + send("a", "{line[cut..]}PATH t\n")
-    expect got
+    first = write_bytes("a", "SPAN t 1 - 0 9 web home\n{line[..cut]}", 1s)
+    second = write_bytes("a", "{line[cut..]}PATH t\n", 1s)
+    expect first.bytes().utf8_lossy() + second.bytes().utf8_lossy()
       == if size <= 1_024 {
         "OK\nOK\nOK 1 complete total=9\n0 9 9 2 db query\n"
       } else {
@@ -755,17 +767,17 @@ test "a line that comes in two parts has the same limit" with scenarios {
 
 test "a span counts only once its whole line has come" with scenarios {
   with_server(() => {
-    expect send("slow", "SPAN t 1 - 0 9 web ho") == ""
-    expect send("cut-off", "SPAN t 2 1 0 9 db que") == ""
+    expect write_bytes("slow", "SPAN t 1 - 0 9 web ho", 1s).bytes() == ""
+    expect write_bytes("cut-off", "SPAN t 2 1 0 9 db que", 1s).bytes() == ""
     close("cut-off")
-    expect send("slow", "me\r\n") == "OK\n"
-    expect send("reader", "TREE t\n") == "OK 1 complete\n0 1 - 0 9 web home\n"
+    expect write_bytes("slow", "me\r\n", 1s).bytes() == "OK\n"
+    expect ask("TREE t") == ["OK 1 complete", "0 1 - 0 9 web home"]
   })
 }
 
 test "a connection is closed after ten silent minutes" with scenarios {
   with_server(() => {
-    expect send("a", "SPAN t 1 - 0 9 web home\n") == "OK\n"
+    expect ask("SPAN t 1 - 0 9 web home", "a") == ["OK"]
     wait(595s, jumps: 5)
     expect not write_bytes("a", "", 1s).is_closed()
     expect write_bytes("a", "", 10s).is_closed()
@@ -774,7 +786,7 @@ test "a connection is closed after ten silent minutes" with scenarios {
 
 test "a reader that takes none of its reply for 20 seconds is cut off" with scenarios {
   with_server(() => {
-    report("t", ["1 - 0 9 {"s".repeat(256)} {"o".repeat(256)}"])
+    send_spans(["SPAN t 1 - 0 9 {"s".repeat(256)} {"o".repeat(256)}"])
     pause = each(18s, 23s)
     _ = write_bytes("a", "TREE t\n".repeat(1_000), 0s)
     wait(pause)
@@ -784,7 +796,7 @@ test "a reader that takes none of its reply for 20 seconds is cut off" with scen
 
 test "a shutdown doesn't wait for an idle client" with scenarios {
   with_server(() => {
-    expect send("a", "SPAN t 1 - 0 9 web home\n") == "OK\n"
+    expect ask("SPAN t 1 - 0 9 web home", "a") == ["OK"]
     since = checkpoint()
     send_sigterm()
     expect since.exit_codes() == [0]
