@@ -151,3 +151,24 @@ test "a reader that takes none of its reply for 20 seconds is cut off" with scen
     expect write_bytes("a", "", 1s).is_closed() == (pause > 20s)
   })
 }
+
+test "ERR dropped doesn't count as an OK" with scenarios {
+  with_server(["--max-traces", "1"], () => {
+    send_spans(["SPAN a 1 - 0 9 web home", "SPAN b 1 - 0 9 web home"])
+    reply = write_bytes("a", "SPAN a 2 1 0 5 db query\n\nSPAN c 1 - 0 9 web home\n", 1s)
+    expect reply.bytes() == "ERR dropped\nERR unknown_command\n" and reply.is_closed()
+    expect ask("TREE c") == ["ERR unknown_trace"]
+  })
+}
+
+test "a report is only taken for HTTP on a first line with single spaces" with scenarios {
+  with_server(() => {
+    reply = write_bytes("a", "SHARES web HTTP/2\n", 1s)
+    expect reply.bytes() == "" and reply.is_closed()
+
+    empty: List<Text> = ["OK 0 requests=0 skipped=0 total=0"]
+    expect ask("SHARES web  HTTP/2", "b") == empty
+    expect ask("SHARES", "c") == empty
+    expect ask("SHARES web HTTP/2", "c") == empty
+  })
+}

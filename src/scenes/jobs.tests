@@ -147,3 +147,12 @@ test "a job that's refused starts no trace" with scenarios {
     expect ask("TREE f") == ["ERR unknown_trace"]
   })
 }
+
+test "a job with no parent can be a second root" with scenarios {
+  with_server(() => {
+    send_spans(["SPAN r 1 - 0 100 web home", "JOB r 2 - 5 500 audit write"])
+    expect ask("PATH r") == ["ERR many_roots"]
+    expect ask("REQUESTS audit write") == ["OK 0 requests=0 skipped=1 total=0"]
+    expect ask("REQUESTS min=101 web home") == ["OK 0 requests=0 skipped=0 total=0"]
+  })
+}

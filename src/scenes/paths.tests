@@ -107,3 +107,20 @@ test "an overlap is compared with the call's trimmed length" with scenarios {
       == ["100 125 25 1 web home", "125 200 75 3 pay charge"]
   })
 }
+
+test "a long call can lose a tie, and its time goes to the parent" with scenarios {
+  with_server(() => {
+    send_spans([
+      "SPAN h 1 - 0 1000000 web home",
+      "SPAN h 2 1 0 900002 db query",
+      "SPAN h 3 1 890000 900001 cache get",
+      "SPAN h 4 1 900000 1000000 pay charge",
+    ])
+    expect ask("PATH h") == [
+      "OK 3 complete total=1000000",
+      "0 890000 890000 1 web home",
+      "890000 900000 10000 3 cache get",
+      "900000 1000000 100000 4 pay charge",
+    ]
+  })
+}

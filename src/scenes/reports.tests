@@ -177,3 +177,15 @@ test "a name can have an =, and a request can take no time" with scenarios {
     expect ask("SHARES k=v GET /?min=1") == ["ERR bad_option"]
   })
 }
+
+test "an operation is still the same after many others" with scenarios {
+  with_server(() => {
+    send_spans(["SPAN a 1 - 0 100 web home"])
+    send_spans(List.filled_by(1_500, i => "SPAN n{i} 1 - 0 1 api op{i}"))
+    send_spans(["SPAN a 1 - 0 100 web home", "SPAN b 1 - 0 50 web home"])
+    expect ask("TREE a") == ["OK 1 complete", "0 1 - 0 100 web home"]
+    expect ask("SHARES min=2") == ["OK 1 requests=2 skipped=0 total=150", "100.0% 150 2 web home"]
+    expect ask("BLAMED web home")
+      == ["OK 2 requests=2 skipped=0 total=150", "100 100 0 a web home", "50 50 0 b web home"]
+  })
+}

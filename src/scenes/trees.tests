@@ -50,3 +50,24 @@ test "services that send at once, and retry, build the same tree" with scenarios
     expect ask("TREE t") == ["OK 3 complete", "0 {spans[0]}", "1 {spans[1]}", "2 {spans[2]}"]
   })
 }
+
+test "a cycle with a job in it comes after a missing parent" with scenarios {
+  with_server(() => {
+    send_spans([
+      "SPAN c 1 - 0 100 web home",
+      "SPAN c 2 3 10 20 db a",
+      "JOB c 3 2 5 30 db b",
+      "SPAN c 5 4 40 50 db c",
+    ])
+    expect ask("TREE c") == [
+      "OK 5 partial",
+      "0 1 - 0 100 web home",
+      "0 4 missing",
+      "1 5 4 40 50 db c",
+      "0 2 3 10 20 db a",
+      "1 3~ 2 5 30 db b",
+    ]
+    expect ask("PATH c") == ["OK 1 partial total=100", "0 100 100 1 web home"]
+    expect ask("SHARES") == ["OK 0 requests=0 skipped=1 total=0"]
+  })
+}
