@@ -2,7 +2,7 @@
 // It takes about a minute, so it's run by hand:
 //
 //     stet build && PROGRAM=tmp/main PORT=9412 stet run slow/long_run.stet
-import /test/client { ask_and_hang_up, expect_summary, report, with_server }
+import /test/helpers/client { ask_and_hang_up, expect_summary, report, with_server }
 
 fn main() {
   with_server("1G", [], check_names_that_get_shorter)

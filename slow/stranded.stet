@@ -2,8 +2,8 @@
 //
 //     stet build && PROGRAM=tmp/main PORT=9412 stet run slow/stranded.stet
 import tasks
-import /test/client { ask, expect_summary, offer, report, with_server }
-import /test/history { History, Shape }
+import /test/helpers/client { ask, expect_summary, offer, report, with_server }
+import /test/helpers/history { History, Shape }
 
 fn main() {
   with_server("256M", [], () => {

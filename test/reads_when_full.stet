@@ -1,5 +1,5 @@
 // Checks that the built server can still be read, whatever has filled its memory.
-import ./client { ask, expect_summary, overfill, with_server }
+import ./helpers/client { ask, expect_summary, overfill, with_server }
 
 fn main() {
   check_full_servers("16M", 1_000)

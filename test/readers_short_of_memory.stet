@@ -1,7 +1,7 @@
 // Checks the built server when it's short of memory, which a simulation can't show.
 import net
 import tasks
-import ./client {
+import ./helpers/client {
   ask, ask_and_hang_up, ask_and_stall, expect_summary, first_line, overfill, report, with_server,
 }
 

@@ -1,7 +1,7 @@
 // Checks that the built server reports on all that it has kept, whatever it was sent before that.
 import random
-import ./client { with_server }
-import ./history { draw_shape, History }
+import ./helpers/client { with_server }
+import ./helpers/history { draw_shape, History }
 
 fn main() {
   for seed in 1..=2 {

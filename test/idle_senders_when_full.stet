@@ -2,7 +2,7 @@
 // at least 8,192 open files.
 import net
 import tasks
-import ./client { ask, ask_on, connect, overfill, report_and_stay, with_server }
+import ./helpers/client { ask, ask_on, connect, overfill, report_and_stay, with_server }
 
 const min_senders = 4_200
 

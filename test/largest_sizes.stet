@@ -1,6 +1,6 @@
 // Checks the built server, for what a simulation can't show: real sockets and the largest sizes.
 import tasks
-import ./client { expect_summary, report, with_server }
+import ./helpers/client { expect_summary, report, with_server }
 
 const max_spans = 10_000
 

@@ -3,7 +3,7 @@
 // They come a few at a time, so some report is asked for just as the memory is about to run out.
 import net
 import tasks
-import ./client { ask_and_stall, ask_on, connect, first_line, offer, with_server }
+import ./helpers/client { ask_and_stall, ask_on, connect, first_line, offer, with_server }
 
 fn main() {
   check_worn_server("16M")
