@@ -2,7 +2,7 @@
 // It takes about a minute, so it's run by hand:
 //
 //     stet build && PROGRAM=tmp/main PORT=9412 stet run slow/long_run.stet
-import /test/helpers/client { ask_and_hang_up, expect_summary, report, with_server }
+import /test/helpers/client { ask_and_hang_up, expect_summary, send_spans, with_server }
 
 fn main() {
   with_server("1G", [], check_names_that_get_shorter)
@@ -30,7 +30,7 @@ fn check_names_that_get_longer() {
 // Sends short requests with each size of name in turn. The long traces take turns to get a span,
 // once in every `gap` requests.
 fn send_run(name_sizes: [Size], requests_each: Size, long_traces: [Text], gap: Size) {
-  report(long_traces.map(id => "{id} 1 - 0 1000000 batch run"))
+  send_spans(long_traces.map(id => "{id} 1 - 0 1000000 batch run"))
   for first in 0..name_sizes.size * requests_each by 1_000 {
     name = "x".repeat(name_sizes[first / requests_each])
     var spans = List<Text>()
@@ -46,6 +46,6 @@ fn send_run(name_sizes: [Size], requests_each: Size, long_traces: [Text], gap: S
       }
     }
 
-    report(spans)
+    send_spans(spans)
   }
 }

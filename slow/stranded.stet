@@ -2,7 +2,7 @@
 //
 //     stet build && PROGRAM=tmp/main PORT=9412 stet run slow/stranded.stet
 import tasks
-import /test/helpers/client { ask, expect_summary, offer, report, with_server }
+import /test/helpers/client { ask, expect_summary, send_spans, with_server }
 import /test/helpers/history { History, Shape }
 
 fn main() {
@@ -15,7 +15,10 @@ fn main() {
 
     // From here on, the long traces hold so many pages that even they have to go.
     for size in 128..=256 by 16 {
-      for batch in past.next_spans(never_repeating(size)).chunks(10_000) { offer(batch) }
+      for batch in past.next_spans(never_repeating(size)).chunks(10_000) {
+        send_spans(batch, may_be_dropped: true)
+      }
+
       for request in ["SHARES", "REQUESTS slowest=100", "BLAMED batch run"] {
         summary = ask(request)
         if not summary.starts_with("OK ") { panic("{request} gave {summary}") }
@@ -34,6 +37,6 @@ fn never_repeating(size: Size) -> Shape {
 fn check_share_comes_back() {
   _ = tasks.sleep(10s)
   requests = List.filled_by(100_000, i => "{i.zero_pad(8)} 1 - 0 1 web home")
-  for batch in requests.chunks(10_000) { report(batch) }
+  for batch in requests.chunks(10_000) { send_spans(batch) }
   expect_summary("SHARES", "OK 1 requests=82544 skipped=0 total=82544")
 }

@@ -1,9 +1,7 @@
 // Checks that a worn server reports with any number of idle senders, up to as many as it takes.
 //
 // They come a few at a time, so some report is asked for just as the memory is about to run out.
-import net
-import tasks
-import ./helpers/client { ask_and_stall, ask_on, connect, first_line, offer, with_server }
+import ./helpers/client { ask_on, Batch, connect, fill_with_idle_senders, send_spans, with_server }
 
 fn main() {
   check_worn_server("16M")
@@ -38,35 +36,18 @@ fn wear(megabytes: Int) {
       }
     }
 
-    for batch in spans.chunks(1_000) { offer(batch) }
+    for batch in spans.chunks(1_000) { send_spans(batch, may_be_dropped: true) }
   }
 }
 
 fn check_reports_as_senders_come() {
   reader = connect()
-  var senders = List<net.Conn>()
-  loop {
-    count = senders.size
-    for sender in take tasks.map_index(10, _ => join_as_sender()) {
-      if take sender is some(socket) { senders.push(socket) }
-    }
-
+  batch = Batch { spans: ["idle 1 - 0 100 web home"], may_be_dropped: true }
+  _ = fill_with_idle_senders(batch, group_size: 10, senders => {
     summary = ask_on(reader, "SHARES")
     requests = summary.cut('=').1?.cut(' ').0.to_int()
     if not (requests is some(n) and summary.ends_with(" total={n * 100}")) {
-      panic("with {senders.size} senders, SHARES gave {summary}")
+      panic("with {senders} senders, SHARES gave {summary}")
     }
-
-    if senders.size == count { return }
-  }
-}
-
-// Returns none if the server had no room for the connection.
-fn join_as_sender() -> net.Conn? {
-  socket = ask_and_stall("SPAN idle 1 - 0 100 web home")
-  match first_line(socket) {
-    "OK" | "ERR dropped" => socket
-    "ERR busy" => none
-    else => panic("a span got an unexpected reply")
-  }
+  })
 }

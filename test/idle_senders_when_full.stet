@@ -2,7 +2,9 @@
 // at least 8,192 open files.
 import net
 import tasks
-import ./helpers/client { ask, ask_on, connect, overfill, report_and_stay, with_server }
+import ./helpers/client {
+  ask, ask_on, Batch, connect, fill_with_idle_senders, overfill, with_server,
+}
 
 const min_senders = 4_200
 
@@ -23,7 +25,8 @@ fn check_ordinary_senders() {
       "{sender}-{i / 10} {id.to_radix(16)} {rest}"
     })
 
-    if report_and_stay(spans) is some(socket) { senders.push(socket) }
+    batch = Batch { spans }
+    if batch.send_and_stay() is some(socket) { senders.push(socket) }
   }
 
   expect_shares(reader, "OK 2 requests=19750 skipped=0 total=1975000")
@@ -40,15 +43,10 @@ fn check_senders_that_stop_mid_line() {
 
   root = ((newest.to_int() else panic("an id is a number")) * 10).zero_pad(128)
   repeats = List.filled(30, "{newest} 1 - 0 100000 {root} {root}")
-  var senders = List<net.Conn>()
-  var is_full = false
-  while not is_full {
-    // One at a time, they'd take 20 ms each to be accepted.
-    for sender in take tasks.map_index(100, _ => report_and_stay(repeats, "SPAN a 1")) {
-      if take sender is some(socket) { senders.push(socket) } else { is_full = true }
-    }
-  }
+  batch = Batch { spans: repeats, unfinished: "SPAN a 1" }
 
+  // One at a time, they'd take 20 ms each to be accepted.
+  senders = fill_with_idle_senders(batch, group_size: 100, _ => {})
   expect_shares(reader, before)
   if senders.size < min_senders { panic("only {senders.size} senders fit") }
 }

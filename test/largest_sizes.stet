@@ -1,6 +1,6 @@
 // Checks the built server, for what a simulation can't show: real sockets and the largest sizes.
 import tasks
-import ./helpers/client { expect_summary, report, with_server }
+import ./helpers/client { expect_summary, send_spans, with_server }
 
 const max_spans = 10_000
 
@@ -21,7 +21,7 @@ fn main() {
 // A hundred services each send a part of one chain.
 fn check_deepest_trace() {
   _ = tasks.map_index(100, service => {
-    report(List.filled_by(max_spans / 100, i => {
+    send_spans(List.filled_by(max_spans / 100, i => {
       id = i * 100 + service + 1
       parent = if id == 1 { "-" } else { (id - 1).to_radix(16) }
       "deep {id.to_radix(16)} {parent} {id} {100_001 - id} app call"
@@ -35,8 +35,8 @@ fn check_deepest_trace() {
 
 // Every call has its own name, and each name is as long as it can be.
 fn check_widest_trace() {
-  report(["wide 1 - 0 100000 app root"])
-  report(List.filled_by(max_spans - 1, i => {
+  send_spans(["wide 1 - 0 100000 app root"])
+  send_spans(List.filled_by(max_spans - 1, i => {
     "wide {(i + 2).to_radix(16)} 1 {2 * i + 1} {2 * i + 2} {i.zero_pad(256)} {i.zero_pad(256)}"
   }))
 
@@ -48,8 +48,8 @@ fn check_widest_trace() {
 
 // Each of 2,000 short calls wins a tie with all of the long ones, and then a long one is cut.
 fn check_most_overlaps() {
-  report(["overlaps 1 - 0 100000 app start"])
-  report(List.filled_by(max_spans - 1, i => {
+  send_spans(["overlaps 1 - 0 100000 app start"])
+  send_spans(List.filled_by(max_spans - 1, i => {
     times = if i < 2_000 { "{99_999 - i} {100_000 - i}" } else { "0 {100_001 + i}" }
     "overlaps {(i + 2).to_radix(16)} 1 {times} app {if i < 2_000 { "short" } else { "long" }}"
   }))
@@ -60,9 +60,9 @@ fn check_most_overlaps() {
 
 // The jobs cover all of the root's time, and the one call still shows.
 fn check_most_jobs() {
-  report(["jobs 1 - 0 100000 app spawn", "jobs 2 1 10 90 db query"])
+  send_spans(["jobs 1 - 0 100000 app spawn", "jobs 2 1 10 90 db query"])
   jobs = List.filled_by(max_spans - 2, i => "jobs {(i + 3).to_radix(16)} 1 {i} 200000 app job")
-  report(jobs, "JOB")
+  send_spans(jobs, "JOB")
 
   expect_summary("TREE jobs", "OK 10000 complete")
   expect_summary("PATH jobs", "OK 3 complete total=100000")
@@ -78,9 +78,9 @@ fn check_most_jobs_spotted_late() {
     "late {(i + 1).to_radix(16)} {if i == 0 { "-" } else { "1" }} {i} 100000 app job"
   })
 
-  report(spans)
+  send_spans(spans)
   expect_summary("PATH late", "OK 2 complete total=100000")
-  report(spans, "JOB")
+  send_spans(spans, "JOB")
   expect_summary("TREE late", "OK 5000 complete")
   expect_summary("PATH late", "OK 1 complete total=100000")
   expect_summary("JOB late ffff 1 0 1 app one too many", "ERR dropped")
@@ -90,7 +90,7 @@ fn check_most_jobs_spotted_late() {
 fn check_span_limit(limit: Size) {
   traces = limit / max_spans
   for trace in 0..traces {
-    report(List.filled_by(max_spans, i => {
+    send_spans(List.filled_by(max_spans, i => {
       "{trace} {(i + 1).to_radix(16)} {if i == 0 { "-" } else { "1" }} 0 10 app call"
     }))
   }
@@ -104,7 +104,7 @@ fn check_span_limit(limit: Size) {
 // The latest 100,000 traces are kept, and the ids of the 100,000 before them.
 fn check_trace_limits() {
   for batch in 0..20 {
-    report(List.filled_by(10_000, i => "{batch * 10_000 + i} 1 - 0 10 app call"))
+    send_spans(List.filled_by(10_000, i => "{batch * 10_000 + i} 1 - 0 10 app call"))
   }
 
   expect_summary("SPAN last 1 - 0 10 app call", "OK")

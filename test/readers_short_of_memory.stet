@@ -2,7 +2,8 @@
 import net
 import tasks
 import ./helpers/client {
-  ask, ask_and_hang_up, ask_and_stall, expect_summary, first_line, overfill, report, with_server,
+  ask, ask_and_hang_up, ask_and_stall, Batch, expect_summary, fill_with_idle_senders, overfill,
+  send_spans, with_server,
 }
 
 fn main() {
@@ -19,7 +20,7 @@ fn check_short_of_memory() {
   _ = tasks.all(
     () => {
       for batch in 0..20 {
-        report(List.filled_by(5_000, i => {
+        send_spans(List.filled_by(5_000, i => {
           "{(batch * 5_000 + i).zero_pad(256)} 1 - 0 9 {"s".repeat(256)} {"o".repeat(256)}"
         }))
       }
@@ -42,7 +43,7 @@ fn check_short_of_memory() {
 // This sends more than fits, from a service that puts ids in its operations' names.
 fn check_report_of_many_names() {
   for batch in 0..20 {
-    report(List.filled_by(10_000, i => {
+    send_spans(List.filled_by(10_000, i => {
       (trace, call) = (batch * 500 + i / 20, i % 20)
       place = if call == 0 { "- 0 100" } else { "1 {call} {call + 1}" }
       "{trace} {(call + 1).to_radix(16)} {place} users GET /users/{trace}/items/{call}"
@@ -65,7 +66,7 @@ fn check_stalled_readers() {
 
 // Ten readers hold the memory. One that has closed its sending side gives up, and another waits.
 fn check_reads_without_memory() {
-  report(List.filled_by(10_000, depth => {
+  send_spans(List.filled_by(10_000, depth => {
     parent = if depth == 0 { "-" } else { depth.to_radix(16) }
     name = depth.zero_pad(256)
     "t {(depth + 1).to_radix(16)} {parent} {depth} {100_000 - depth} {name} {name}"
@@ -89,15 +90,8 @@ fn check_reads_without_memory() {
 fn check_idle_connections() {
   newest = overfill(16, 8, 1)
   before = ask("SHARES")
-  var idle = List<net.Conn>()
-  loop {
-    socket = ask_and_stall("SPAN {newest} 1 - 0 100000 {newest} {newest}")
-    reply = first_line(socket)
-    if reply == "ERR busy" { break }
-    if reply != "OK" { panic("a repeat gave {reply}") }
-    idle.push(socket)
-  }
-
+  repeat = Batch { spans: ["{newest} 1 - 0 100000 {newest} {newest}"] }
+  var idle = fill_with_idle_senders(repeat, group_size: 1, _ => {})
   if idle.size < 340 { panic("only {idle.size} connections fit") }
   idle.clear()
   _ = tasks.sleep(1s)

@@ -3,6 +3,7 @@
 import exec
 import net
 import settings
+import tasks
 import unix
 import server/listener { Connection }
 
@@ -48,12 +49,6 @@ pub fn ask_and_stall(request: Str) -> net.Conn {
   socket
 }
 
-pub fn first_line(socket: net.Conn) -> Text {
-  var connection = listener.wrap_outgoing(socket.id(), 60s)
-  line = connection.read_line(1_024) catch _ { panic("the server ended a connection") }
-  line.utf8_lossy()
-}
-
 // Sends a request and closes the sending side. Returns all that comes before the server closes.
 pub fn ask_and_hang_up(request: Str) -> Text {
   socket = ask_and_stall(request)
@@ -68,25 +63,24 @@ pub fn ask_and_hang_up(request: Str) -> Text {
   }
 }
 
-pub fn report(spans: [Text], command: Str = "SPAN") {
-  talk_on(connect(), connection => {
-    connection.send(spans.map(span => "{command} {span}\n").join(""))
-    for _ in spans {
-      if connection.read_line(1_024) != "OK" { panic("a span was refused") }
-    }
-  })
+// What a sender writes on one connection. Each span is a line without its command.
+pub data Batch {
+  spans: [Text],
+  command: Str = "SPAN",
+  may_be_dropped: Bool = false,  // Otherwise each span has to get an OK.
+  unfinished: Str = "",          // the start of one more line
 }
 
-// Sends spans and then `unfinished`, and reads their replies. Returns the open connection, or none
-// if the server had no room for it.
-pub fn report_and_stay(spans: [Text], unfinished: Str = "") -> net.Conn? {
+// Checks each span's reply. Returns the open connection, or none if the server had no room for it.
+pub fn Batch.send_and_stay(self) -> net.Conn? {
   socket = connect()
   is_admitted = talk_on(socket, connection => {
-    connection.send(spans.map(span => "SPAN {span}\n").join("") + unfinished)
-    for at, _ in spans {
+    connection.send(@spans.map(span => "{@command} {span}\n").join("") + @unfinished)
+    for at, _ in @spans {
       reply = connection.read_line(1_024)
       if at == 0 and reply == "ERR busy" { return false }
-      if reply != "OK" { panic("a span got {reply.utf8_lossy()}") }
+      is_expected = reply == "OK" or (@may_be_dropped and reply == "ERR dropped")
+      if not is_expected { panic("a span got {reply.utf8_lossy()}") }
     }
 
     true
@@ -95,15 +89,28 @@ pub fn report_and_stay(spans: [Text], unfinished: Str = "") -> net.Conn? {
   if is_admitted { socket } else { none }
 }
 
-// Sends spans to a server that may have to drop their traces.
-pub fn offer(spans: [Text]) {
-  talk_on(connect(), connection => {
-    connection.send(spans.map(span => "SPAN {span}\n").join(""))
-    for _ in spans {
-      reply = connection.read_line(1_024)
-      if reply != "OK" and reply != "ERR dropped" { panic("a span got {reply.utf8_lossy()}") }
+pub fn send_spans(spans: [Text], command: Str = "SPAN", may_be_dropped: Bool = false) {
+  batch = Batch { spans, command, may_be_dropped }
+  if batch.send_and_stay() is none { panic("a sender got ERR busy") }
+}
+
+// Adds senders a group at a time, until a whole group is refused. Each sends the batch and stays
+// connected. `after_group` is told how many there are so far.
+pub fn fill_with_idle_senders(
+  batch: Batch,
+  group_size: Size,
+  after_group: fn(Size),
+) -> List<net.Conn> {
+  var senders = List<net.Conn>()
+  loop {
+    before = senders.size
+    for sender in take tasks.map_index(group_size, _ => batch.send_and_stay()) {
+      if take sender is some(socket) { senders.push(socket) }
     }
-  })
+
+    after_group(senders.size)
+    if senders.size == before { return senders }
+  }
 }
 
 // Reads the whole reply, and returns its first line.
@@ -141,6 +148,6 @@ pub fn overfill(megabytes: Int, name_size: Size, trace_size: Size) -> Text {
     }
   }
 
-  for batch in spans.chunks(10_000) { report(batch) }
+  for batch in spans.chunks(10_000) { send_spans(batch) }
   traces.zero_pad(name_size)
 }

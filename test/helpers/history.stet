@@ -1,7 +1,7 @@
 // Gives a 256 MB server a long and varied past, and checks its reports against the traces it kept.
 import random
 import tasks
-import ./client { ask, expect_summary, report }
+import ./client { ask, expect_summary, send_spans }
 
 const share = 58 << 20  // README.md says that spans get this much of the memory.
 const long_traces = 10
@@ -27,12 +27,12 @@ pub type History { gap: Size, requests: List<Sent> = [], spans: Size = 0 }
 
 // Starts some long traces, which get one span in every `gap`, and so outlive the short requests.
 pub fn History.new(gap: Size = 100) -> History {
-  report(List.filled_by(long_traces, long => "long{long} 1 - 0 10000000 batch run"))
+  send_spans(List.filled_by(long_traces, long => "long{long} 1 - 0 10000000 batch run"))
   History { gap }
 }
 
 pub fn History.refill(edit self, shape: Shape) {
-  for batch in @next_spans(shape).chunks(10_000) { report(batch) }
+  for batch in @next_spans(shape).chunks(10_000) { send_spans(batch) }
 }
 
 // Returns the spans of enough requests to push out all the earlier ones.
