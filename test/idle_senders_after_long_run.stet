@@ -1,7 +1,10 @@
 // Checks that a worn server reports with any number of idle senders, up to as many as it takes.
 //
 // They come a few at a time, so some report is asked for just as the memory is about to run out.
-import ./helpers/client { ask_on, Batch, connect, fill_with_idle_senders, send_spans, with_server }
+import ./helpers/client {
+  ask_on, Batch, connect, fill_with_idle_senders, megabytes_in, requests_in, send_spans,
+  with_server,
+}
 
 fn main() {
   check_worn_server("16M")
@@ -10,9 +13,8 @@ fn main() {
 }
 
 fn check_worn_server(memory: Setting) {
-  megabytes = memory.trim_suffix("M").to_int() else panic("{memory} isn't in megabytes")
   with_server(memory, [], () => {
-    wear(megabytes)
+    wear(megabytes_in(memory))
     check_reports_as_senders_come()
   })
 }
@@ -45,8 +47,7 @@ fn check_reports_as_senders_come() {
   batch = Batch { spans: ["idle 1 - 0 100 web home"], may_be_dropped: true }
   _ = fill_with_idle_senders(batch, group_size: 10, senders => {
     summary = ask_on(reader, "SHARES")
-    requests = summary.cut('=').1?.cut(' ').0.to_int()
-    if not (requests is some(n) and summary.ends_with(" total={n * 100}")) {
+    if not (requests_in(summary) is some(n) and summary.ends_with(" total={n * 100}")) {
       panic("with {senders} senders, SHARES gave {summary}")
     }
   })

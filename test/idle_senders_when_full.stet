@@ -2,8 +2,9 @@
 // at least 8,192 open files.
 import net
 import tasks
+import ./helpers/chains { Chains }
 import ./helpers/client {
-  ask, ask_on, Batch, connect, fill_with_idle_senders, overfill, with_server,
+  ask, Batch, connect, expect_summary_on, fill_with_idle_senders, with_server,
 }
 
 const min_senders = 4_200
@@ -15,7 +16,7 @@ fn main() {
 
 fn check_ordinary_senders() {
   reader = connect()
-  expect_shares(reader, "OK 0 requests=0 skipped=0 total=0")
+  expect_summary_on(reader, "SHARES", "OK 0 requests=0 skipped=0 total=0")
 
   var senders = List<net.Conn>()
   for sender in 0..5_250 {
@@ -29,29 +30,24 @@ fn check_ordinary_senders() {
     if batch.send_and_stay() is some(socket) { senders.push(socket) }
   }
 
-  expect_shares(reader, "OK 2 requests=19750 skipped=0 total=1975000")
+  expect_summary_on(reader, "SHARES", "OK 2 requests=19750 skipped=0 total=1975000")
   if senders.size < min_senders { panic("only {senders.size} senders fit") }
 }
 
 // A sender that writes through a buffer usually stops in the middle of a line. This reader says
 // nothing until they've all come.
 fn check_senders_that_stop_mid_line() {
-  newest = overfill(64, 128, 10)
+  chains = Chains { name_size: 128, trace_size: 10 }
+  newest = chains.overfill(64)
   before = ask("SHARES")
   reader = connect()
   _ = tasks.sleep(5s)
 
-  root = ((newest.to_int() else panic("an id is a number")) * 10).zero_pad(128)
-  repeats = List.filled(30, "{newest} 1 - 0 100000 {root} {root}")
+  repeats = List.filled(30, chains.span(newest, depth: 0))
   batch = Batch { spans: repeats, unfinished: "SPAN a 1" }
 
   // One at a time, they'd take 20 ms each to be accepted.
   senders = fill_with_idle_senders(batch, group_size: 100, _ => {})
-  expect_shares(reader, before)
+  expect_summary_on(reader, "SHARES", before)
   if senders.size < min_senders { panic("only {senders.size} senders fit") }
-}
-
-fn expect_shares(reader: net.Conn, expected: Str) {
-  summary = ask_on(reader, "SHARES")
-  if summary != expected { panic("SHARES gave {summary}, and not {expected}") }
 }

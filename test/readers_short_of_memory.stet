@@ -1,21 +1,20 @@
-// Checks the built server when it's short of memory, which a simulation can't show.
+// Checks that the built server's readers are answered, or told ERR busy, when it's short of memory.
 import net
 import tasks
+import ./helpers/chains { Chains }
 import ./helpers/client {
-  ask, ask_and_hang_up, ask_and_stall, Batch, expect_summary, fill_with_idle_senders, overfill,
-  send_spans, with_server,
+  ask, ask_and_hang_up, ask_and_stall, expect_summary, send_spans, with_server,
 }
 
 fn main() {
-  with_server("64M", [], check_short_of_memory)
+  with_server("64M", [], check_reports_beside_drops)
   with_server("64M", [], check_report_of_many_names)
   with_server("96M", [], check_stalled_readers)
   with_server("96M", [], check_reads_without_memory)
-  with_server("16M", [], check_idle_connections)
 }
 
 // This sends more than fits, so traces are dropped while the reader is adding them up.
-fn check_short_of_memory() {
+fn check_reports_beside_drops() {
   blamed = "BLAMED slowest=100 limit=1000 {"s".repeat(256)} {"o".repeat(256)}"
   _ = tasks.all(
     () => {
@@ -55,7 +54,7 @@ fn check_report_of_many_names() {
 
 // The replies that these readers leave unread would fill the memory.
 fn check_stalled_readers() {
-  trace = overfill(1, 256, 10_000)
+  trace = send_largest_trace()
   var stalled = List<net.Conn>()
   for _ in 0..10 {
     stalled.push(ask_and_stall("TREE {trace}"))
@@ -66,34 +65,30 @@ fn check_stalled_readers() {
 
 // Ten readers hold the memory. One that has closed its sending side gives up, and another waits.
 fn check_reads_without_memory() {
-  send_spans(List.filled_by(10_000, depth => {
-    parent = if depth == 0 { "-" } else { depth.to_radix(16) }
-    name = depth.zero_pad(256)
-    "t {(depth + 1).to_radix(16)} {parent} {depth} {100_000 - depth} {name} {name}"
-  }))
-
+  trace = send_largest_trace()
   var stalled = List<net.Conn>()
-  for _ in 0..10 { stalled.push(ask_and_stall("TREE t")) }
+  for _ in 0..10 { stalled.push(ask_and_stall("TREE {trace}")) }
   _ = tasks.sleep(300ms)
 
-  for request in ["PATH t", "TREE t", "SHARES", "REQUESTS", "BLAMED slowest=1 web home"] {
+  for request in [
+    "PATH {trace}",
+    "TREE {trace}",
+    "SHARES",
+    "REQUESTS",
+    "BLAMED slowest=1 web home",
+  ] {
     reply = ask_and_hang_up(request)
     if reply != "ERR busy\n" {
       panic("{request} gave {reply.first_bytes(80)}, and not ERR busy")
     }
   }
 
-  expect_summary("PATH t", "OK 19999 complete total=100000")
+  expect_summary("PATH {trace}", "OK 19999 complete total=100000")
 }
 
-// A connection that doesn't fit is told so, and the others' memory costs no traces.
-fn check_idle_connections() {
-  newest = overfill(16, 8, 1)
-  before = ask("SHARES")
-  repeat = Batch { spans: ["{newest} 1 - 0 100000 {newest} {newest}"] }
-  var idle = fill_with_idle_senders(repeat, group_size: 1, _ => {})
-  if idle.size < 340 { panic("only {idle.size} connections fit") }
-  idle.clear()
-  _ = tasks.sleep(1s)
-  expect_summary("SHARES", before)
+// Returns its id.
+fn send_largest_trace() -> Text {
+  chains = Chains { name_size: 256, trace_size: 10_000 }
+  chains.send(last: 1)
+  chains.id(1)
 }

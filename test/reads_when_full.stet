@@ -1,5 +1,6 @@
 // Checks that the built server can still be read, whatever has filled its memory.
-import ./helpers/client { ask, expect_summary, overfill, with_server }
+import ./helpers/chains { Chains }
+import ./helpers/client { ask, expect_summary, megabytes_in, requests_in, with_server }
 
 fn main() {
   check_full_servers("16M", 1_000)
@@ -8,21 +9,21 @@ fn main() {
 }
 
 fn check_full_servers(memory: Setting, largest_trace: Size) {
-  megabytes = memory.trim_suffix("M").to_int() else panic("{memory} isn't in megabytes")
   for name_size in [8, 256] {
     for trace_size in [1, 33, largest_trace] {
-      with_server(memory, [], () => check_full_server(megabytes, name_size, trace_size))
+      chains = Chains { name_size, trace_size }
+      with_server(memory, [], () => check_full_server(megabytes_in(memory), chains))
     }
   }
 }
 
-fn check_full_server(megabytes: Int, name_size: Size, trace_size: Size) {
-  newest = overfill(megabytes, name_size, trace_size)
-  expect_summary("TREE {newest}", "OK {trace_size} complete")
-  expect_summary("PATH {newest}", "OK {2 * trace_size - 1} complete total=100000")
+fn check_full_server(megabytes: Int, chains: Chains) {
+  newest = chains.overfill(megabytes)
+  expect_summary("TREE {chains.id(newest)}", "OK {chains.trace_size} complete")
+  expect_summary("PATH {chains.id(newest)}", "OK {2 * chains.trace_size - 1} complete total=100000")
 
   summary = ask("SHARES")
-  requests = summary.cut('=').1?.cut(' ').0.to_int() else panic("SHARES gave {summary}")
+  requests = requests_in(summary) else panic("SHARES gave {summary}")
   if requests == 0 or not summary.ends_with(" skipped=0 total={requests * 100_000}") {
     panic("SHARES gave {summary}")
   }
@@ -33,7 +34,7 @@ fn check_full_server(megabytes: Int, name_size: Size, trace_size: Size) {
   expect_summary("REQUESTS limit=1000 slowest=100", all)
 
   // The newest root waits for its child for all but its first and last microseconds.
-  root = ((newest.to_int() else panic("an id is a number")) * trace_size).zero_pad(name_size)
-  time = if trace_size == 1 { 100_000 } else { 2 }
-  expect_summary("BLAMED slowest=100 {root} {root}", "OK 1 requests=1 skipped=0 total={time}")
+  root = chains.operation(newest, depth: 0)
+  time = if chains.trace_size == 1 { 100_000 } else { 2 }
+  expect_summary("BLAMED slowest=100 {root}", "OK 1 requests=1 skipped=0 total={time}")
 }

@@ -30,6 +30,10 @@ pub fn with_server(memory: Setting, flags: [Text], run_checks: fn()) {
   }
 }
 
+pub fn megabytes_in(memory: Setting) -> Int {
+  memory.trim_suffix("M").to_int() else panic("{memory} isn't in megabytes")
+}
+
 pub fn connect() -> net.Conn {
   net.connect("127.0.0.1", port()) catch _ { panic("can't connect") }
 }
@@ -130,24 +134,13 @@ pub fn ask_on(socket: net.Conn, request: Str) -> Text {
 }
 
 pub fn expect_summary(request: Str, expected: Str) {
-  summary = ask(request)
+  expect_summary_on(connect(), request, expected)
+}
+
+pub fn expect_summary_on(socket: net.Conn, request: Str, expected: Str) {
+  summary = ask_on(socket, request)
   if summary != expected { panic("{request} gave {summary}, and not {expected}") }
 }
 
-// Sends more than the memory can hold, and returns the last trace's id. Each trace is a chain whose
-// spans all have their own names, which makes its path and its shares as large as they can be.
-pub fn overfill(megabytes: Int, name_size: Size, trace_size: Size) -> Text {
-  traces = (megabytes << 20).ceil_div((300 + 2 * name_size) * trace_size)
-  var spans = List<Text>()
-  for trace in 1..=traces {
-    for depth in 0..trace_size {
-      parent = if depth == 0 { "-" } else { depth.to_radix(16) }
-      place = "{(depth + 1).to_radix(16)} {parent} {depth} {100_000 - depth}"
-      name = (trace * trace_size + depth).zero_pad(name_size)
-      spans.push("{trace.zero_pad(name_size)} {place} {name} {name}")
-    }
-  }
-
-  for batch in spans.chunks(10_000) { send_spans(batch) }
-  traces.zero_pad(name_size)
-}
+// Returns the number after `requests=` in a report's first line.
+pub fn requests_in(summary: Str) -> Int? { summary.cut('=').1?.cut(' ').0.to_int() }
