@@ -3,9 +3,7 @@
 // A trace is kept or dropped as a whole. Keeping only the spans that fit would make its tree depend
 // on their order, and blame parents for their lost children.
 import shared_state { KeyQueue, SharedState, Table, Visitor }
-import ./memory {
-  assembly_factor, empty_trace_bytes, max_trace_bytes, reading_factor, span_bytes, tally_bytes,
-}
+import ./memory { empty_trace_bytes, max_trace_bytes, span_bytes }
 import ./operation_pool { OperationPool }
 import ./refusal { Refusal }
 import ./span { Name, Span }
@@ -182,21 +180,26 @@ pub fn State.trace_ids(self) -> List<Name> {
 }
 
 pub fn State.bytes_to_read(self, trace_id: Name) -> Int {
-  reading_factor * (@traces.get(trace_id)?.bytes else 0)
+  memory.bytes_to_read(@traces.get(trace_id)?.bytes else 0)
 }
 
-// A report holds its tally or roster, and one trace at a time.
-pub fn State.bytes_to_report(self) -> Int { @bytes_to_tally() + assembly_factor * @largest_bytes() }
+pub fn State.bytes_to_report(self) -> Int {
+  memory.bytes_to_report(@span_count, @traces.size(), @id_bytes, @largest_bytes())
+}
 
 // Whether `free` bytes are enough for a report, and for a read of any one trace.
 pub fn State.can_be_read_in(self, free: Int) -> Bool {
-  fitting = min((free - @bytes_to_tally()) / assembly_factor, free / reading_factor)
-
   // This is asked often, so it only looks at every trace if one could be too large.
-  @traces.is_empty() or max_trace_bytes(@limits) <= fitting or @largest_bytes() <= fitting
+  @traces.is_empty()
+    or @most_reserved(max_trace_bytes(@limits)) <= free
+    or @most_reserved(@largest_bytes()) <= free
 }
 
-fn State.bytes_to_tally(self) -> Int { tally_bytes(@span_count, @traces.size(), @id_bytes) }
+// The most that one reader would reserve, if the largest trace had this many bytes.
+fn State.most_reserved(self, largest: Int) -> Int {
+  for_report = memory.bytes_to_report(@span_count, @traces.size(), @id_bytes, largest)
+  max(for_report, memory.bytes_to_read(largest))
+}
 
 fn State.largest_bytes(self) -> Int {
   var largest = 0
