@@ -25,7 +25,7 @@ fn main() {
       }
     }
 
-    check_share_comes_back()
+    check_budget_comes_back()
   })
 }
 
@@ -33,8 +33,8 @@ fn never_repeating(size: Size) -> Shape {
   Shape { id_size: size, name_size: size, trace_size: 4, has_own_names: true }
 }
 
-// Each of these requests counts as 743 bytes, and the full share is 61,330,636.
-fn check_share_comes_back() {
+// Each of these requests counts as 743 bytes, and the full budget is 61,330,636.
+fn check_budget_comes_back() {
   _ = tasks.sleep(10s)
   requests = List.filled_by(100_000, i => "{i.zero_pad(8)} 1 - 0 1 web home")
   for batch in requests.chunks(10_000) { send_spans(batch) }

@@ -36,7 +36,7 @@ fn main() {
       port => Console.line("listening on {address.line_with_port(port)}"),
       connection => talk.handle_connection(edit connection),
       talk.send_goodbye,
-      background: () => room.keep_free(limits.bytes),
+      background: room.keep_free,
     )
     if not has_listened { tasks.quit(1) }
   }

@@ -17,7 +17,8 @@ pub fn OperationPool.new() -> OperationPool { OperationPool {} }
 
 pub fn OperationPool.visit(edit self, edit visitor: Visitor) { @recent.visit(edit visitor) }
 
-pub fn OperationPool.share(edit self, operation: Operation) -> Operation {
+// Returns the pool's copy of the operation, which is this one if it's new.
+pub fn OperationPool.intern(edit self, operation: Operation) -> Operation {
   claim result == operation
 
   if @recent.get(operation) is some(known) { return known }

@@ -7,7 +7,7 @@ import shared_state
 import tasks
 import server/slots
 import ./memory
-import ./state { Quota, Shared }
+import ./state { Shared }
 
 const check_interval = 50ms
 
@@ -18,35 +18,41 @@ const sample_time = 20ms
 // this pace, ten seconds empty the store.
 const drop_interval = 100ms
 
-// Runs until it's canceled. `share` is the store's limit on bytes while there's room.
-pub fn keep_free(share: Quota) {
-  if runtime.read(:memory_limit) is some(limit) { watch(share, memory.slack(limit), measure_free) }
+// Runs until it's canceled.
+pub fn keep_free() {
+  if runtime.read(:memory_limit) is some(limit) { watch(memory.slack(limit), measure_free) }
 }
 
-fn watch(share: Quota, slack: Int, free: fn() -> Int) {
+// Moves the store's limit on bytes, by how much is free beyond what a reader needs:
+// - With less than nothing, it lowers the limit until there's a slack to spare.
+// - With less than one slack, it does that only if spans have been added. The little that a reader
+//   leaves behind can use the slack up, and mustn't cost a trace.
+// - With two slacks, it raises the limit. The spans that this lets in need room of their own, or
+//   they'd take the first slack and have the limit lowered again at once.
+fn watch(slack: Int, free: fn() -> Int) {
+  spare_to_raise = 2 * slack
   var seen = 0
   while tasks.sleep(check_interval) is :woke {
-    // New spans have to leave the slack, so that the little that a reader leaves behind fits in it.
     added = shared_state.read(Shared, state => state.added)
-    spare = if added == seen { 0 } else { slack }
+    spare_to_keep = if added == seen { 0 } else { slack }
     seen = added
 
-    if not is_enough(free() - spare) {
+    if not is_enough(free() - spare_to_keep) {
       _ = exclusively(0s, () => {
         // The first figure may have included a report that had just ended.
-        if tasks.sleep(sample_time) is :woke and not is_enough(free() - spare) {
-          make_room(share, () => free() - slack)
+        if tasks.sleep(sample_time) is :woke and not is_enough(free() - spare_to_keep) {
+          make_room(() => free() - slack)
         }
       })
-    } else if is_enough(free() - 2 * slack) {
-      shared_state.change(Shared, (state, _) => state.raise_byte_limit(share))
+    } else if is_enough(free() - spare_to_raise) {
+      shared_state.change(Shared, (state, _) => state.raise_byte_limit())
     }
   }
 }
 
-fn make_room(share: Quota, free: fn() -> Int) {
+fn make_room(free: fn() -> Int) {
   while not is_enough(free()) {
-    shared_state.change(Shared, (state, _) => state.lower_byte_limit(share))
+    shared_state.change(Shared, (state, _) => state.lower_byte_limit())
     if tasks.sleep(drop_interval) is not :woke { return }
   }
 }

@@ -2,10 +2,10 @@ import ./samples { Few, sample }
 import ./span { Name }
 import ./state { Limits }
 
-const share = 100_000
+const budget = 100_000
 const slack = 1_000
 
-with Shared = state.new(Limits { spans: 1_000, traces: 1_000, bytes: share })
+with Shared = state.new(Limits { spans: 1_000, traces: 1_000, bytes: budget })
 
 fn send(trace: Int, spans: Int = 1) {
   for id in 1..=spans {
@@ -31,9 +31,7 @@ fn needed() -> Int {
 }
 
 // Dropping traces frees nothing here, which is the worst that partly used pages can do.
-fn watch_for(time: Duration, free: Int) {
-  tasks.limit_waits(time, () => watch(share, slack, () => free))
-}
+fn watch_for(time: Duration, free: Int) { tasks.limit_waits(time, () => watch(slack, () => free)) }
 
 test "every read gets room, at the cost of the quietest traces" (sizes: List<Few>, free: i16) {
   for trace, size in sizes { send(trace, spans: 1 + size) }
@@ -46,13 +44,13 @@ test "every read gets room, at the cost of the quietest traces" (sizes: List<Few
   if had_room { expect kept() == before }
 }
 
-test "no more is dropped than it takes, and the share comes back with the memory" {
+test "no more is dropped than it takes, and the budget comes back with the memory" {
   fill()
   (full, half) = (kept().size, needed() / 2)
   watch_for(20s, half + slack)
   expect half * 9 / 10 < needed() <= half
 
-  watch_for(20s, share)
+  watch_for(20s, budget)
   fill(200)
   expect kept().size == full
 }
@@ -77,7 +75,7 @@ test "what a report uses, and what it leaves behind, costs no trace" {
   fill()
   (before, enough, began) = (kept(), needed(), Clock.monotonic())
   _ = tasks.all(
-    () => tasks.limit_waits(5s, () => watch(share, slack, () => {
+    () => tasks.limit_waits(5s, () => watch(slack, () => {
       elapsed = Clock.monotonic() - began
       if elapsed <= 1s { enough + slack } else if elapsed <= 2s + 10ms { 0 } else { enough }
     })),

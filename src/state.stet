@@ -12,10 +12,11 @@ pub shared port Shared = SharedState<State>
 
 pub type Quota = Int where it >= 1
 
+// These never change while the server runs.
 pub data Limits {
   spans: Quota,
   traces: Quota,
-  bytes: Quota = Int.max_value(),  // as memory.stet estimates them
+  bytes: Quota = Int.max_value(),  // the spans' budget, as memory.stet estimates their sizes
   spans_per_trace: Quota = 10_000,
   dropped_ids: Quota = 100_000,
 }
@@ -25,6 +26,7 @@ type Trace { spans: Table<Span, ()> = Table(), bytes: Size = 0 }
 
 pub type State {
   limits: Limits,
+  byte_limit: Quota,  // `limits.bytes`, or less while room.stet needs the memory for readers
   traces: Table<Name, Trace> = Table(),
   span_count: Size = 0,
   bytes: Size = 0,
@@ -37,6 +39,8 @@ pub type State {
   dropped: KeyQueue<Name> = KeyQueue(),
 }
 
+fn State.new(limits: Limits) -> State { State { limits, byte_limit: limits.bytes } }
+
 fn Trace.visit_tables(edit self, edit visitor: Visitor) { @spans.visit(edit visitor) }
 
 fn State.visit_tables(edit self, edit visitor: Visitor) {
@@ -47,7 +51,7 @@ fn State.visit_tables(edit self, edit visitor: Visitor) {
 }
 
 pub fn new(limits: Limits) -> SharedState<State> {
-  shared_state.new(State { limits }, State.visit_tables)
+  shared_state.new(State(limits), State.visit_tables)
 }
 
 // Returns false if the span's trace has been dropped, now or earlier. That isn't a failure, since
@@ -80,12 +84,12 @@ pub fn State.add(edit self, trace_id: Name, span: Span) -> Bool {
 
   bytes = span_bytes(span) + if kept.spans.is_empty() { empty_trace_bytes(trace_id) } else { 0 }
   if kept.spans.is_empty() { @id_bytes += trace_id.size }
-  kept.spans.put(Span { ..span, operation: @operations.share(span.operation) }, ())
+  kept.spans.put(Span { ..span, operation: @operations.intern(span.operation) }, ())
   kept.bytes += bytes
   @span_count += 1
   @added += 1
   @bytes += bytes
-  if kept.spans.size() > min(@limits.spans_per_trace, @limits.spans) or kept.bytes > @limits.bytes {
+  if kept.spans.size() > min(@limits.spans_per_trace, @limits.spans) or kept.bytes > @byte_limit {
     @drop_trace(trace_id)
     return false
   }
@@ -104,26 +108,28 @@ fn State.drop_excess(edit self) {
 }
 
 fn State.is_over_limits(self) -> Bool {
-  @span_count > @limits.spans or @traces.size() > @limits.traces or @bytes > @limits.bytes
+  @span_count > @limits.spans or @traces.size() > @limits.traces or @bytes > @byte_limit
 }
 
-// Drops a hundredth of the store's full share, and stops new spans from taking its place.
-pub fn State.lower_byte_limit(edit self, share: Quota) {
+// Drops a step's worth of the quietest traces, and stops new spans from taking their place.
+pub fn State.lower_byte_limit(edit self) {
   claim only_drops(old self, self)
 
-  @limits.bytes = max(@bytes - share.ceil_div(100), 1)
+  @byte_limit = max(@bytes - @byte_limit_step(), 1)
   @drop_excess()
 }
 
-pub fn State.raise_byte_limit(edit self, share: Quota) {
+pub fn State.raise_byte_limit(edit self) {
   claim identical(@traces, old @traces)
 
-  @limits.bytes = min(@limits.bytes + share.ceil_div(100), share)
+  @byte_limit = min(@byte_limit + @byte_limit_step(), @limits.bytes)
 }
 
-// This is for when memory runs out before the limits are reached. It forgets old ids too, or they
-// would take over the room that their traces left.
-pub fn State.free_memory(edit self) {
+fn State.byte_limit_step(self) -> Int { @limits.bytes.ceil_div(100) }
+
+// This is the last resort, for a span that finds no memory although no limit has been reached. It
+// moves no limit. It forgets old ids too, or they would take over the room that their traces left.
+pub fn State.drop_one_in_shortage(edit self) {
   claim only_drops(old self, self)
 
   if not @traces.is_empty() { @drop_quietest() }
@@ -222,7 +228,7 @@ spec fn State.has_room_for(self, trace_id: Name, span: Span) -> Bool {
   size = if @traces.get(trace_id) is some(found) { found.spans.size() } else { 0 }
   bytes = span_bytes(span) + if size == 0 { empty_trace_bytes(trace_id) } else { 0 }
   size < min(@limits.spans_per_trace, @limits.spans)
-    and max(@bytes, @traces.get(trace_id)?.bytes else 0) + bytes <= @limits.bytes
+    and max(@bytes, @traces.get(trace_id)?.bytes else 0) + bytes <= @byte_limit
     and @span_count < @limits.spans
     and @traces.size() + Int(not @traces.has(trace_id)) <= @limits.traces
 }

@@ -6,7 +6,7 @@ const small = Limits { spans: 5, traces: 3, spans_per_trace: 3, dropped_ids: 2 }
 fn numbered(number: Int) -> Span { sample(u64(number + 1), none, 0, 9) }
 
 test "the quietest trace makes room, and its late spans are refused" {
-  var state = State { limits: small }
+  var state = State(small)
   for number, trace_id in ["a", "b", "c", "a", "d"] { expect state.add(trace_id, numbered(number)) }
   expect state.trace_ids().sorted() == ["a", "c", "d"]
   expect not state.add("b", numbered(9))
@@ -14,7 +14,7 @@ test "the quietest trace makes room, and its late spans are refused" {
 }
 
 test "a trace that's too large is dropped whole, but a repeat doesn't count" {
-  var state = State { limits: each(small, Limits { spans: 3, traces: 1 }) }
+  var state = State(each(small, Limits { spans: 3, traces: 1 }))
   for number in [0, 1, 2, 2] { expect state.add("a", numbered(number)) }
   expect not state.add("a", numbered(3))
   expect state.spans_of("a") fails :dropped
@@ -31,13 +31,13 @@ test "a span that differs from a kept one in any field isn't a repeat" {
     Span { ..first, operation: operation_of("other", "work") },
     Span { ..first, operation: operation_of("app", "other") },
   )
-  var state = State { limits: small }
+  var state = State(small)
   for span in each([first, second, first], [second, first, second]) { expect state.add("a", span) }
   expect Set.of(state.spans_of("a")) == Set.of([first, second]) and state.span_count == 2
 }
 
 test "a span that's sent again by JOB counts twice, and can take its trace over the limit" {
-  var state = State { limits: small }
+  var state = State(small)
   marked = Span { ..numbered(0), is_job: true }
   for span in [numbered(0), marked, marked, numbered(0), numbered(1)] {
     expect state.add("a", span)
@@ -49,7 +49,7 @@ test "a span that's sent again by JOB counts twice, and can take its trace over 
 }
 
 test "the limits hold, and a kept trace has all its spans" (arrivals: List<(Few, Few)>) {
-  var state = State { limits: Limits { ..small, dropped_ids: 8 } }, sent = Map<Name, Set<Span>>()
+  var state = State(Limits { ..small, dropped_ids: 8 }), sent = Map<Name, Set<Span>>()
   for (trace_number, number) in arrivals {
     trace_id: Name = "t{trace_number}"
     sent.get_or_insert(trace_id, Set()).add(numbered(number))
@@ -64,16 +64,16 @@ test "the limits hold, and a kept trace has all its spans" (arrivals: List<(Few,
 }
 
 test "only the latest dropped ids are remembered" {
-  var state = State { limits: small }
+  var state = State(small)
   for number in 0..6 { expect state.add("t{number}", numbered(0)) }
   expect state.spans_of("t0") fails :unknown_trace
   expect state.spans_of("t1") fails :dropped
 }
 
-test "freeing memory doesn't pile up dropped ids" {
-  var state = State { limits: Limits { ..small, dropped_ids: 200 } }
+test "a shortage doesn't pile up dropped ids" {
+  var state = State(Limits { ..small, dropped_ids: 200 })
   for number in 0..10 {
-    state.free_memory()
+    state.drop_one_in_shortage()
     expect state.add("t{number}", numbered(0))
   }
 
@@ -127,7 +127,7 @@ test "the limit on bytes agrees with the model" (
 }
 
 fn expect_same_as_model(limits: Limits, arrivals: [(Few, Few)]) {
-  var state = State { limits }, model = Model {}
+  var state = State(limits), model = Model {}
   for (trace_number, number) in arrivals {
     trace_id: Name = "t{trace_number % 6}"
     span = sample(1, none, number % 4, 9)
@@ -141,13 +141,13 @@ fn expect_same_as_model(limits: Limits, arrivals: [(Few, Few)]) {
 }
 
 test "a repeat doesn't save a quiet trace" {
-  var state = State { limits: small }
+  var state = State(small)
   for trace_id in ["a", "b", "c", "a", "d"] { expect state.add(trace_id, numbered(0)) }
   expect state.trace_ids().sorted() == ["b", "c", "d"]
 }
 
 test "sending a span again by JOB does save a quiet trace" {
-  var state = State { limits: small }
+  var state = State(small)
   for trace_id in ["a", "b", "c"] { expect state.add(trace_id, numbered(0)) }
   expect state.add("a", Span { ..numbered(0), is_job: true })
   expect state.add("d", numbered(0))
@@ -155,7 +155,7 @@ test "sending a span again by JOB does save a quiet trace" {
 }
 
 test "a trace is dropped whole to make room for one span" {
-  var state = State { limits: Limits { spans: 4, traces: 9 } }
+  var state = State(Limits { spans: 4, traces: 9 })
   for number, trace_id in ["a", "a", "b", "c", "c"] { expect state.add(trace_id, numbered(number)) }
   expect state.trace_ids().sorted() == ["b", "c"] and state.span_count == 3
 }

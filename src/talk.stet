@@ -92,7 +92,7 @@ fn collect(trace_id: Name, span: Span) {
   // full forever, and dropping until there's room could empty it without freeing any.
   if not config.has_memory_for_growth()
       and shared_state.read(Shared, state => state.is_new(trace_id, span)) {
-    shared_state.change(Shared, (state, _) => state.free_memory())
+    shared_state.change(Shared, (state, _) => state.drop_one_in_shortage())
     fail Refusal.busy
   }
 

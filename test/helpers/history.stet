@@ -3,7 +3,7 @@ import random
 import tasks
 import ./client { ask, expect_summary, send_spans }
 
-const share = 58 << 20  // README.md says that spans get this much of the memory.
+const budget = 58 << 20  // README.md says that spans get this much of the memory.
 const long_traces = 10
 
 // What the short requests look like for a while.
@@ -18,7 +18,7 @@ pub fn draw_shape(edit rng: random.Rng) -> Shape {
   }
 }
 
-// How much of the share one request counts as.
+// How much of the budget one request counts as.
 fn Shape.trace_bytes(self) -> Size { 448 + 4 * @id_size + @trace_size * (256 + 2 * @name_size) }
 
 data Sent { id: Text, bytes: Size }
@@ -39,7 +39,7 @@ pub fn History.refill(edit self, shape: Shape) {
 pub fn History.next_spans(edit self, shape: Shape) -> List<Text> {
   var lines = List<Text>()
   bytes = shape.trace_bytes()
-  for _ in 0..(share + share / 8) / bytes {
+  for _ in 0..(budget + budget / 8) / bytes {
     id = @requests.size.zero_pad(shape.id_size)
     for number in 1..=shape.trace_size {
       @spans += 1
@@ -62,7 +62,7 @@ pub fn History.next_spans(edit self, shape: Shape) -> List<Text> {
 pub fn History.check_reports(self) {
   kept = @kept_when_settled()
   bytes = @requests.last_items(kept).sum(request => request.bytes)
-  if bytes < share / 3 { panic("only {bytes} bytes of requests were kept") }
+  if bytes < budget / 3 { panic("only {bytes} bytes of requests were kept") }
 
   long_time = long_traces * 10_000_000
   all = "requests={kept + long_traces} skipped=0 total={kept * 100 + long_time}"
