@@ -6,6 +6,10 @@ import ./critical_path { Piece }
 import ./span { Span, SpanId }
 import ./tree { Distance, Tree }
 
+pub spec fn is_all_to_blame(tree: Tree, root: Span, piece: Piece) -> Bool {
+  every tick in piece.start..piece.end { is_to_blame(tree, root, tick, piece.span) }
+}
+
 // In the microsecond that begins at `tick`, the root was waiting for this span, which was waiting
 // for none of its children.
 pub spec fn is_to_blame(tree: Tree, root: Span, tick: Int, id: SpanId) -> Bool {

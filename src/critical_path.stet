@@ -1,9 +1,13 @@
 // Walks backward from a request's finish, to find the chain of spans that determined its length.
-part proofs/critical_path, proofs/jobs
+part proofs/divide, proofs/find, proofs/jobs
 
 import ./blame {
-  awaited_child, awaited_descendant, has_ended, is_last_to_end, is_to_blame, overlaps_slightly,
-  trimmed, wins_tie,
+  awaited_child, awaited_descendant, has_ended, is_all_to_blame, is_last_to_end, is_to_blame,
+  overlaps_slightly, trimmed, wins_tie,
+}
+import ./path_rules {
+  blame_the_same, covers, hides_no_call, hides_no_late_call, is_called_by, is_fair, is_in_job,
+  is_inside_ancestors, lacks_only_jobs, may_be_blamed, total_length,
 }
 import ./refusal { Refusal }
 import ./span { Span, SpanId, Time }
@@ -33,44 +37,12 @@ pub fn find(tree: Tree) -> List<Piece> fails Refusal {
     covers(result, top.start, top.end) and total_length(result) == top.end - top.start
   }
 
-  // Each microsecond goes to the span that the rules in blame.stet name.
+  // Each microsecond goes to the span that blame.stet names, and no piece breaks a rule in
+  // path_rules.stet.
   claim if succeeds {
     every piece in result {
-      every tick in piece.start..piece.end {
-        is_to_blame(tree, tree.spans[tree.roots()[0]], tick, piece.span)
-      }
+      is_all_to_blame(tree, tree.spans[tree.roots()[0]], piece) and is_fair(tree, piece)
     }
-  }
-
-  // A span is only blamed for time when it and all of its ancestors were running.
-  claim if succeeds {
-    every piece in result { is_inside_ancestors(tree, piece) }
-  }
-
-  // An orphan, or a span in a cycle, is never blamed.
-  claim if succeeds {
-    every piece in result { descends_from_root(tree, piece.span) }
-  }
-
-  // No blamed span, and none above it, started once its parent had ended.
-  claim if succeeds {
-    every piece in result { not is_background(tree, piece.span) }
-  }
-
-  // No blamed span, and none above it, is a job that has a parent.
-  claim if succeeds {
-    every piece in result { not is_in_job(tree, piece.span) }
-  }
-
-  // A span isn't blamed for the moment when a call of its own finished. Without this, blaming the
-  // root for everything would meet the claims above.
-  claim if succeeds {
-    every piece in result { hides_no_call(tree, piece) }
-  }
-
-  // Nor is it blamed in place of a call that ran on only slightly longer.
-  claim if succeeds {
-    every piece in result { hides_no_late_call(tree, piece) }
   }
 
   // The pieces have to cover the root, so it makes no difference if that's a job.
@@ -79,65 +51,24 @@ pub fn find(tree: Tree) -> List<Piece> fails Refusal {
 
   // This is a stack and not a recursion, since senders decide how deep a tree is.
   whole = Piece { span: root.id, start: root.start, end: root.end }
-  proof child_descends_from_root(tree, root.id)
-  proof whole_is_right(tree, root, whole)
+  proof whole_is_sound(tree, root, whole)
   var pending: List<Step> = [Step { piece: whole, is_settled: false }], path = List<Piece>()
   spec var descents = 0  // how far down the walk has gone since it last settled a piece
   while pending.pop() is some(step) {
-    invariant 0 <= descents <= tree.spans.size
-    invariant if pending.last() is some(next) and not next.is_settled {
-      ancestor(tree, next.piece.span, descents) is not none
-    }
-
-    invariant covers(path, root.start, path.last()?.end else root.start)
-    invariant covers_backward(pending, path.last()?.end else root.start, root.end)
-    invariant every piece in path { is_inside_ancestors(tree, piece) }
-    invariant every later in pending { is_inside_ancestors(tree, later.piece) }
-
-    // What's on the path is blamed on the right span, and what's pending is on its way to one.
-    invariant every piece in path {
-      every tick in piece.start..piece.end { is_to_blame(tree, root, tick, piece.span) }
-    }
-
-    invariant every later in pending { is_right(tree, root, later) }
-    invariant every piece in path { descends_from_root(tree, piece.span) }
-    invariant every later in pending { descends_from_root(tree, later.piece.span) }
-    invariant every piece in path { not is_in_job(tree, piece.span) }
-    invariant every later in pending { not is_in_job(tree, later.piece.span) }
-    invariant every piece in path { hides_no_call(tree, piece) }
-    invariant every later in pending { not later.is_settled or hides_no_call(tree, later.piece) }
-    invariant every piece in path { hides_no_late_call(tree, piece) }
-    invariant every later in pending {
-      not later.is_settled or hides_no_late_call(tree, later.piece)
-    }
-
+    invariant covers_root(root, path, pending)
+    invariant every piece in path { is_sound(tree, root, Step { piece, is_settled: true }) }
+    invariant every later in pending { is_sound(tree, root, later) }
+    invariant has_descended(tree, pending, descents)
     decreases (root.end - (path.last()?.end else root.start), tree.spans.size - descents)
 
     if step.is_settled {
       path.push(step.piece)
       spec descents = 0
     } else {
+      steps = divide(tree, step.piece)
+      proof parts_are_sound(tree, root, step, steps)
       proof depth_is_limited(tree, step.piece.span, descents)
       spec descents += 1
-      steps = divide(tree, step.piece)
-      prove every part in steps { is_right(tree, root, part) } by {
-        part_is_right(tree, root, step, part)
-      }
-
-      prove every part in steps { is_inside_ancestors(tree, part.piece) } by {
-        part_is_inside_ancestors(tree, step.piece, part.piece)
-      }
-
-      prove every part in steps { descends_from_root(tree, part.piece.span) } by {
-        if not part.is_settled { child_descends_from_root(tree, part.piece.span) }
-      }
-
-      prove every part in steps { not is_in_job(tree, part.piece.span) } by {
-        if not part.is_settled { call_is_outside_jobs(tree, step.piece.span, part.piece) }
-      }
-
-      prove every part in steps { not part.is_settled or hides_no_call(tree, part.piece) }
-      prove every part in steps { not part.is_settled or hides_no_late_call(tree, part.piece) }
       pending.append(steps)
     }
   }
@@ -145,45 +76,6 @@ pub fn find(tree: Tree) -> List<Piece> fails Refusal {
   proof cover_adds_up(path, root.start, root.end)
 
   path
-}
-
-// Each microsecond goes to the span that would have had it if some of the jobs had never run.
-pub proof fn jobs_change_no_time(tree: Tree, without: Tree) {
-  require lacks_only_jobs(tree, without)
-  claim if find(tree) returns path and find(without) returns other_path {
-    every piece in path {
-      every other in other_path {
-        if piece.start < other.end and other.start < piece.end { piece.span == other.span }
-      }
-    }
-  }
-
-  if find(tree) returns path and find(without) returns other_path {
-    root = without.spans[without.roots()[0]]
-    prove tree.spans[tree.roots()[0]] == root
-    prove every piece in path {
-      every other in other_path {
-        if piece.start < other.end and other.start < piece.end { piece.span == other.span }
-      }
-    } by {
-      if piece.start < other.end and other.start < piece.end {
-        same_span_is_to_blame(
-          tree,
-          without,
-          root,
-          max(piece.start, other.start),
-          piece.span,
-          other.span,
-        )
-      }
-    }
-  }
-}
-
-// `without` has just the spans of `tree`, less any number of jobs and spans below jobs.
-spec fn lacks_only_jobs(tree: Tree, without: Tree) -> Bool {
-  (every id, span in without.spans { tree.spans.get(id) == span })
-    and every id, _ in tree.spans { without.spans.has(id) or is_in_job(tree, id) }
 }
 
 // Returns the part of each child that's inside the parent's piece, in order of their ends. That
@@ -199,9 +91,7 @@ fn calls_during(tree: Tree, parent: Piece) -> List<Piece> {
       if trimmed(tree.spans[children[i]], parent) is some(call) { calls.has(call) }
     }
 
-    invariant every call in calls {
-      tree.spans.has(call.span) and trimmed(tree.spans[call.span], parent) == call
-    }
+    invariant every call in calls { is_trimmed_child(tree, parent, call) }
 
     child = tree.spans[id]
     if child.is_job { continue }
@@ -272,105 +162,16 @@ fn own_time(span: SpanId, start: Time, end: Time) -> Step {
   Step { piece: Piece { span, start, end }, is_settled: true }
 }
 
-// Each piece starts where the one before it ends.
-spec fn covers(pieces: [Piece], start: Int, end: Int) -> Bool {
-  last = pieces.last() else return start == end
-  pieces[0].start == start
-    and last.end == end
-    and every i in 1..pieces.size { pieces[i - 1].end == pieces[i].start }
-}
-
-spec fn covers_backward(steps: [Step], start: Int, end: Int) -> Bool {
-  last = steps.last() else return start == end
-  steps[0].piece.end == end
-    and last.piece.start == start
-    and every i in 1..steps.size { steps[i - 1].piece.start == steps[i].piece.end }
-}
-
-pub spec fn total_length(pieces: [Piece]) -> Int { pieces.sum(piece => piece.end - piece.start) }
-
-proof fn cover_adds_up(pieces: [Piece], start: Int, end: Int) {
-  require covers(pieces, start, end)
-  claim total_length(pieces) == end - start
-
-  if pieces.last() is some(last) { cover_adds_up(pieces[..pieces.size - 1], start, last.start) }
-}
-
-spec fn is_part_of(tree: Tree, parent: Piece, step: Step) -> Bool {
-  parent.start <= step.piece.start
-    and step.piece.end <= parent.end
-    and if step.is_settled {
-      step.piece.span == parent.span
-        and hides_no_call(tree, step.piece)
-        and hides_no_late_call(tree, step.piece)
-    } else {
-      is_call_of(tree, parent.span, step.piece)
-    }
-}
-
-spec fn is_called_by(span: Span, parent: SpanId) -> Bool {
-  span.parent == parent and not span.is_job
-}
-
-spec fn is_call_of(tree: Tree, parent: SpanId, call: Piece) -> Bool {
-  span = tree.spans.get(call.span) else return false
-  is_called_by(span, parent) and span.start <= call.start and call.end <= span.end
-}
-
-spec fn is_inside_ancestors(tree: Tree, piece: Piece) -> Bool {
-  tree.spans.has(piece.span) and every generations: Int {
-    if ancestor(tree, piece.span, generations) is some(above) {
-      above.start <= piece.start and piece.end <= above.end
-    }
+// Each microsecond goes to the span that would have had it if some of the jobs had never run.
+pub proof fn jobs_change_no_time(tree: Tree, without: Tree) {
+  require lacks_only_jobs(tree, without)
+  claim if find(tree) returns path and find(without) returns other_path {
+    blame_the_same(path, other_path)
   }
-}
 
-spec fn is_background(tree: Tree, id: SpanId) -> Bool {
-  any generations: Int {
-    generations > 0
-      and ancestor(tree, id, generations - 1) is some(child)
-      and ancestor(tree, id, generations) is some(parent)
-      and child.start >= parent.end
+  if find(tree) returns path and find(without) returns other_path {
+    root = without.spans[without.roots()[0]]
+    prove tree.spans[tree.roots()[0]] == root
+    same_spans_are_to_blame(tree, without, root, path, other_path)
   }
-}
-
-spec fn is_in_job(tree: Tree, id: SpanId) -> Bool {
-  any generations: Int {
-    ancestor(tree, id, generations) is some(above) and above.is_job and above.parent is not none
-  }
-}
-
-spec fn hides_no_call(tree: Tree, piece: Piece) -> Bool {
-  every _, child in tree.spans {
-    if is_called_by(child, piece.span) and child.start < child.end { not ends_in(child.end, piece) }
-  }
-}
-
-// A call that outlasts the piece does so by over 2 ms, or by over a third of its time inside it.
-// This doesn't use blame.stet, so that it can't share a mistake there.
-spec fn hides_no_late_call(tree: Tree, piece: Piece) -> Bool {
-  every _, child in tree.spans {
-    inside = piece.end - max(child.start, piece.start)
-    beyond = child.end - piece.end
-    if is_called_by(child, piece.span) and beyond > 0 { beyond > 2_000 or 3 * beyond > inside }
-  }
-}
-
-spec fn ends_in(end: Int, piece: Piece) -> Bool { piece.start < end <= piece.end }
-
-spec fn is_in_order_of_ends(calls: [Piece]) -> Bool {
-  every j in 0..calls.size {
-    every i in 0..j { calls[i].end <= calls[j].end }
-  }
-}
-
-proof fn part_is_inside_ancestors(tree: Tree, whole: Piece, part: Piece) {
-  require is_inside_ancestors(tree, whole), whole.start <= part.start, part.end <= whole.end
-  require part.span == whole.span or is_call_of(tree, whole.span, part)
-  claim is_inside_ancestors(tree, part)
-}
-
-proof fn call_is_outside_jobs(tree: Tree, parent: SpanId, call: Piece) {
-  require not is_in_job(tree, parent), is_call_of(tree, parent, call)
-  claim not is_in_job(tree, call.span)
 }

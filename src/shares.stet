@@ -1,5 +1,6 @@
 // Adds up each operation's time on the critical paths of many requests.
-import ./critical_path { Piece, total_length }
+import ./critical_path { Piece }
+import ./path_rules { total_length }
 import ./refusal { Refusal }
 import ./span { Operation }
 import ./tree { Tree }

@@ -1,6 +1,30 @@
 // Lemmas that the rules in blame.stet name the same span with and without a tree's jobs.
 part of critical_path
 
+proof fn same_spans_are_to_blame(
+  tree: Tree,
+  without: Tree,
+  root: Span,
+  path: [Piece],
+  other_path: [Piece],
+) {
+  require lacks_only_jobs(tree, without), not is_in_job(tree, root.id)
+  require every piece in path { is_all_to_blame(tree, root, piece) }
+  require every piece in other_path { is_all_to_blame(without, root, piece) }
+  claim blame_the_same(path, other_path)
+
+  prove every piece in path {
+    every other in other_path {
+      if piece.start < other.end and other.start < piece.end { piece.span == other.span }
+    }
+  } by {
+    if piece.start < other.end and other.start < piece.end {
+      tick = max(piece.start, other.start)
+      same_span_is_to_blame(tree, without, root, tick, piece.span, other.span)
+    }
+  }
+}
+
 proof fn same_span_is_to_blame(
   tree: Tree,
   without: Tree,

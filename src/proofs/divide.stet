@@ -1,5 +1,29 @@
-// Lemmas that tie the walk over a sorted list of calls to the definitions in blame.stet.
+// Lemmas that tie `divide`'s walk over a sorted list of calls to the definitions in blame.stet.
 part of critical_path
+
+spec fn covers_backward(steps: [Step], start: Int, end: Int) -> Bool {
+  last = steps.last() else return start == end
+  steps[0].piece.end == end
+    and last.piece.start == start
+    and every i in 1..steps.size { steps[i - 1].piece.start == steps[i].piece.end }
+}
+
+spec fn is_part_of(tree: Tree, parent: Piece, step: Step) -> Bool {
+  parent.start <= step.piece.start
+    and step.piece.end <= parent.end
+    and if step.is_settled {
+      step.piece.span == parent.span
+        and hides_no_call(tree, step.piece)
+        and hides_no_late_call(tree, step.piece)
+    } else {
+      is_call_of(tree, parent.span, step.piece)
+    }
+}
+
+spec fn is_call_of(tree: Tree, parent: SpanId, call: Piece) -> Bool {
+  span = tree.spans.get(call.span) else return false
+  is_called_by(span, parent) and span.start <= call.start and call.end <= span.end
+}
 
 spec fn follows_rules(tree: Tree, parent: Piece, step: Step) -> Bool {
   every tick in step.piece.start..step.piece.end {
@@ -10,6 +34,12 @@ spec fn follows_rules(tree: Tree, parent: Piece, step: Step) -> Bool {
 
 spec fn is_trimmed_child(tree: Tree, parent: Piece, call: Piece) -> Bool {
   tree.spans.has(call.span) and trimmed(tree.spans[call.span], parent) == call
+}
+
+spec fn is_in_order_of_ends(calls: [Piece]) -> Bool {
+  every j in 0..calls.size {
+    every i in 0..j { calls[i].end <= calls[j].end }
+  }
 }
 
 spec fn ranks_before(tree: Tree, parent: Piece, call: Piece, other: Piece) -> Bool {
@@ -86,58 +116,5 @@ proof fn gap_is_own_time(tree: Tree, parent: Piece, earlier: [Piece], now: Int, 
 
   prove every _, span in tree.spans {
     is_last_to_end(tree, parent, now, span) == is_last_to_end(tree, parent, start, span)
-  }
-}
-
-spec fn is_awaited(tree: Tree, root: Span, tick: Int, piece: Piece) -> Bool {
-  any distance: Distance {
-    awaited_descendant(tree, root, tick, distance.generations) == piece
-  }
-}
-
-// A settled step's span is to blame for all of it, and the root was waiting for any other step.
-spec fn is_right(tree: Tree, root: Span, step: Step) -> Bool {
-  every tick in step.piece.start..step.piece.end {
-    if step.is_settled {
-      is_to_blame(tree, root, tick, step.piece.span)
-    } else {
-      is_awaited(tree, root, tick, step.piece)
-    }
-  }
-}
-
-proof fn whole_is_right(tree: Tree, root: Span, whole: Piece) {
-  require whole.span == root.id, whole.start == root.start, whole.end == root.end
-  claim is_right(tree, root, Step { piece: whole, is_settled: false })
-}
-
-proof fn part_is_right(tree: Tree, root: Span, whole: Step, part: Step) {
-  require not whole.is_settled, is_right(tree, root, whole)
-  require is_part_of(tree, whole.piece, part), follows_rules(tree, whole.piece, part)
-  claim is_right(tree, root, part)
-
-  prove every tick in part.piece.start..part.piece.end {
-    if part.is_settled {
-      is_to_blame(tree, root, tick, part.piece.span)
-    } else {
-      is_awaited(tree, root, tick, part.piece)
-    }
-  } by {
-    if not part.is_settled { child_is_awaited(tree, root, tick, whole.piece, part.piece) }
-  }
-}
-
-proof fn child_is_awaited(tree: Tree, root: Span, tick: Int, parent: Piece, call: Piece) {
-  require is_awaited(tree, root, tick, parent),
-    awaited_child(tree, parent, parent.end, tick) == call
-  claim is_awaited(tree, root, tick, call)
-
-  prove every distance: Distance {
-    if awaited_descendant(tree, root, tick, distance.generations) == parent {
-      is_awaited(tree, root, tick, call)
-    }
-  } by {
-    below = Distance { generations: max(distance.generations, 0) + 1 }
-    prove awaited_descendant(tree, root, tick, below.generations) == call
   }
 }
