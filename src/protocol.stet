@@ -16,6 +16,8 @@ pub type Limit = Int where 1 <= it <= 1_000
 
 const default_limit = 20
 
+type ReportCommand = shares | requests | blamed
+
 data Options { choice: Choice, limit: Limit? }
 
 pub fn parse(line: [u8]) -> Request fails Refusal {
@@ -27,9 +29,9 @@ pub fn parse(line: [u8]) -> Request fails Refusal {
     "JOB" => parse_span(arguments, is_job: true)
     "TREE" => :tree(parse_trace(arguments))
     "PATH" => :path(parse_trace(arguments))
-    "SHARES" => parse_shares(arguments)
-    "REQUESTS" => parse_requests(arguments)
-    "BLAMED" => parse_blamed(arguments)
+    "SHARES" => parse_report(:shares, arguments)
+    "REQUESTS" => parse_report(:requests, arguments)
+    "BLAMED" => parse_report(:blamed, arguments)
     else => fail Refusal.unknown_command
   }
 }
@@ -52,25 +54,21 @@ fn parse_span(arguments: [[u8]], is_job: Bool) -> Request {
   })
 }
 
-fn parse_shares(arguments: [[u8]]) -> Request {
+fn parse_report(command: ReportCommand, arguments: [[u8]]) -> Request {
   (words, rest) = split_options(arguments)
   var options = parse_options(words)
-  if options.limit is not none { fail Refusal.bad_option }
-  options.choice.filter.operation = parse_root(rest)
-  :report(:shares, options.choice)
-}
+  if command is :shares and options.limit is not none { fail Refusal.bad_option }
+  limit = options.limit else default_limit
 
-fn parse_requests(arguments: [[u8]]) -> Request {
-  (words, rest) = split_options(arguments)
-  var options = parse_options(words)
-  options.choice.filter.operation = parse_root(rest)
-  :report(:requests(options.limit else default_limit), options.choice)
-}
+  // BLAMED looks for its operation on the paths. For the others, it's a filter on the root.
+  if command is not :blamed { options.choice.filter.operation = parse_root(rest) }
+  kind: Report = match command {
+    :shares => :shares
+    :requests => :requests(limit)
+    :blamed => :blamed(parse_operation(rest), limit)
+  }
 
-fn parse_blamed(arguments: [[u8]]) -> Request {
-  (words, rest) = split_options(arguments)
-  options = parse_options(words)
-  :report(:blamed(parse_operation(rest), options.limit else default_limit), options.choice)
+  :report(kind, options.choice)
 }
 
 // Returns the leading words that have an `=`, and the words after those and one `--`.

@@ -69,7 +69,7 @@ pub fn Tally.largest(self, count: Size) -> List<Operation> {
     result.has(operation) or every listed in result { @shares[listed].time >= share.time }
   }
 
-  // Sorting positions saves copying every name.
+  // A position finds its share without a lookup, and takes less memory than a copy of the entry.
   var positions = List.filled_by(@shares.size, position => position)
   positions.sort_by(position => {
     operation = @shares.key_at(position)

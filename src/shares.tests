@@ -1,7 +1,6 @@
 import ./samples { named, rooted, sample, Sketch }
-import ./span { Span }
+import ./span { operation_of, Span }
 import ./tree { assemble }
-import ./span { operation_of }
 
 fn tally_of(traces: [List<Span>]) -> Tally {
   var tally = Tally()

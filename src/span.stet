@@ -8,20 +8,23 @@ pub type SpanId = u64 where it != 0
 
 pub const max_name_size = 256
 
+// A trace's id, a service or an operation's name, as a sender wrote it.
 pub type Name = Text where 1 <= it.size <= max_name_size
 
-pub data Names { service: Name, name: Name }
-pub Names is Ordered
+// What a span did. Its copies all point to the same text, so a report needs no room for the names
+// that the store has.
+pub type Operation = Frozen<ServiceAndName>
 
-pub Names is Shown {
+// This is only what an Operation points to, so other modules never name it.
+pub data ServiceAndName { service: Name, name: Name }
+pub ServiceAndName is Ordered
+
+pub ServiceAndName is Shown {
   fn text(self) -> Text { "{@service} {@name}" }
 }
 
-// Copies of an operation share its names, so a report needs no room for those that the store has.
-pub type Operation = Frozen<Names>
-
 pub fn operation_of(take service: Name, take name: Name) -> Operation {
-  Frozen.of(Names { service, name })
+  Frozen.of(ServiceAndName { service, name })
 }
 
 pub data Span {
