@@ -1,4 +1,5 @@
 // Why a request wasn't carried out. The client is sent `ERR` and the case's name.
+// README.md lists these for users.
 pub type Refusal =
   | unknown_command  // This also closes a connection that hasn't had an `OK` yet.
   | bad_arguments    // There are too few words, or too many.
