@@ -7,7 +7,7 @@ import ./blame {
 }
 import ./path_rules {
   blame_the_same, covers, hides_no_call, hides_no_late_call, is_called_by, is_fair, is_in_job,
-  is_inside_ancestors, lacks_only_jobs, may_be_blamed, total_length,
+  lacks_only_jobs, may_be_blamed, total_length,
 }
 import ./refusal { Refusal }
 import ./span { Span, SpanId, Time }

@@ -32,9 +32,6 @@ proof fn whole_is_sound(tree: Tree, root: Span, whole: Piece) {
   require tree.spans.get(root.id) == root, root.parent is none
   require whole.span == root.id, whole.start == root.start, whole.end == root.end
   claim is_sound(tree, root, Step { piece: whole, is_settled: false })
-
-  child_descends_from_root(tree, root.id)
-  whole_is_right(tree, root, whole)
 }
 
 proof fn parts_are_sound(tree: Tree, root: Span, whole: Step, parts: [Step]) {
@@ -45,23 +42,8 @@ proof fn parts_are_sound(tree: Tree, root: Span, whole: Step, parts: [Step]) {
 
   claim every part in parts { is_sound(tree, root, part) } by {
     part_is_right(tree, root, whole, part)
-    part_is_inside_ancestors(tree, whole.piece, part.piece)
-    if not part.is_settled {
-      child_descends_from_root(tree, part.piece.span)
-      call_is_outside_jobs(tree, whole.piece.span, part.piece)
-    }
+    if not part.is_settled { child_descends_from_root(tree, part.piece.span) }
   }
-}
-
-proof fn part_is_inside_ancestors(tree: Tree, whole: Piece, part: Piece) {
-  require is_inside_ancestors(tree, whole), whole.start <= part.start, part.end <= whole.end
-  require part.span == whole.span or is_call_of(tree, whole.span, part)
-  claim is_inside_ancestors(tree, part)
-}
-
-proof fn call_is_outside_jobs(tree: Tree, parent: SpanId, call: Piece) {
-  require not is_in_job(tree, parent), is_call_of(tree, parent, call)
-  claim not is_in_job(tree, call.span)
 }
 
 spec fn is_awaited(tree: Tree, root: Span, tick: Int, piece: Piece) -> Bool {
@@ -79,11 +61,6 @@ spec fn is_right(tree: Tree, root: Span, step: Step) -> Bool {
       is_awaited(tree, root, tick, step.piece)
     }
   }
-}
-
-proof fn whole_is_right(tree: Tree, root: Span, whole: Piece) {
-  require whole.span == root.id, whole.start == root.start, whole.end == root.end
-  claim is_right(tree, root, Step { piece: whole, is_settled: false })
 }
 
 proof fn part_is_right(tree: Tree, root: Span, whole: Step, part: Step) {

@@ -106,6 +106,11 @@ proof fn same_child_ends_last(tree: Tree, without: Tree, parent: Piece, now: Int
   }
 }
 
+proof fn call_is_outside_jobs(tree: Tree, parent: SpanId, call: Piece) {
+  require not is_in_job(tree, parent), is_call_of(tree, parent, call)
+  claim not is_in_job(tree, call.span)
+}
+
 proof fn only_one_is_to_blame(tree: Tree, root: Span, tick: Int, id: SpanId, other: SpanId) {
   require is_to_blame(tree, root, tick, id), is_to_blame(tree, root, tick, other)
   claim id == other
